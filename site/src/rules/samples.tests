@@ -1,6 +1,7 @@
 // Lets a test write a game as a scorer would.
 import ./bowling { Game, legal_frames }
-import ./marks { written }
+import ./marks { Mark, written }
+import ./sheet { Cell, Line }
 
 // Reads ten frames, such as "X 7/ 9- …".
 pub fn game(text: Str) -> Game {
@@ -12,4 +13,25 @@ pub fn game(text: Str) -> Game {
   }
 
   Game.of(frames) else panic("a game has ten frames")
+}
+
+// Reads the start of a soggy line, such as "?/=17 7? ??=40". The frames after those are all erased.
+pub fn line(text: Str) -> Line {
+  var cells = List.filled(10, Cell { marks: [none, none, none], total: none })
+  for at, word in text.split(' ').list() {
+    (symbols, total) = word.cut('=')
+    for ball in 0..symbols.size { cells[at].marks[ball] = mark(symbols[ball]) }
+    cells[at].total = total?.to_int()
+  }
+
+  Line { cells }
+}
+
+fn mark(symbol: u8) -> Mark? {
+  match symbol {
+    'X' => :strike
+    '/' => :spare
+    '-' => :pins(0)
+    else => :pins(Int(try symbol.to_digit(10)))
+  }
 }

@@ -1,0 +1,70 @@
+// The ways that one bowler's frames might still have gone.
+import ./bowling { Frame, FrameIndex, Game, frame_count, last_frame, legal_frames }
+import ./marks { Ball, Mark, mark_of }
+import ./sheet { Cell, Line }
+
+// A proof can't see inside a constant, so the type says what this one holds.
+type LegalFrames { early: List<Frame>, last: List<Frame> }
+  claim every frame: Frame { @early.has(frame) == frame.is_legal(0) }
+  claim every frame: Frame { @last.has(frame) == frame.is_legal(last_frame) }
+
+fn LegalFrames.new() -> LegalFrames {
+  LegalFrames { early: legal_frames(0), last: legal_frames(last_frame) }
+}
+
+const legal = LegalFrames()
+
+pub data Options { frames: List<List<Frame>> } where frames.size == frame_count
+
+pub spec fn Options.allow(self, game: Game) -> Bool {
+  every at in 0..frame_count { @frames[at].has(game.frames[at]) }
+}
+
+fn frames_matching(cell: Cell, at: FrameIndex) -> List<Frame> {
+  claim every frame: Frame {
+    result.has(frame) == (frame.is_legal(at) and cell.matches(frame, at))
+  }
+
+  if at == last_frame { return legal.last.filter(frame => cell.matches(frame, at)) }
+  legal.early.filter(frame => cell.matches(frame, at))
+}
+
+// What the marks on a line leave open, before any sum is done.
+pub fn Options.of(line: Line) -> Options {
+  claim every game: Game {
+    if line.fits(game) { result.allow(game) }
+  }
+
+  Options { frames: List.filled_by(frame_count, at => frames_matching(line.cells[at], at)) }
+}
+
+// Both ends are included.
+pub data Range { low: Int, high: Int }
+
+pub fn Range.has(self, number: Int) -> Bool { @low <= number <= @high }
+
+// The fewest and the most pins that may have fallen in a frame.
+pub fn Options.pins(self, at: FrameIndex) -> Range {
+  claim every frame in @frames[at] { result.has(frame.pins()) }
+  claim 0 <= result.low <= 30 and 0 <= result.high <= 30
+
+  var low = 30, high = 0
+  for done, frame in @frames[at] {
+    invariant every earlier in 0..done { low <= @frames[at][earlier].pins() <= high }
+
+    low = min(low, frame.pins())
+    high = max(high, frame.pins())
+  }
+
+  Range { low, high }
+}
+
+// The mark in a box, if every option agrees on it.
+pub fn Options.settled_mark(self, at: FrameIndex, ball: Ball) -> Mark? {
+  claim every game: Game {
+    if @allow(game) and result is some(mark) { mark == mark_of(game.frames[at], at, ball) }
+  }
+
+  mark = mark_of(try @frames[at].first(), at, ball)
+  if @frames[at].all(frame => mark_of(frame, at, ball) == mark) { mark } else { none }
+}
