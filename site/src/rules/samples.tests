@@ -35,3 +35,14 @@ fn mark(symbol: u8) -> Mark? {
     else => :pins(Int(try symbol.to_digit(10)))
   }
 }
+
+// Writes a line as `line` reads it.
+pub fn line_text(soggy: Line) -> Text {
+  var words = List<Text>()
+  for at, cell in soggy.cells {
+    symbols = cell.marks[..marks.box_count(at)].map(mark => mark?.symbol() else "?").join("")
+    words.push(if cell.total is some(total) { "{symbols}={total}" } else { symbols })
+  }
+
+  words.join(" ").replace("–", "-")
+}
