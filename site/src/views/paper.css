@@ -1,0 +1,23 @@
+.paper {
+  position: relative;
+  border-radius: 4px;
+  background: linear-gradient(160deg, #fffaea, var(--paper) 60%, #f6ecd2);
+  box-shadow: 0 1px 0 #d9ccaa, 0 3px 0 #efe4c8, 0 14px 30px rgb(0 0 0 / 0.4);
+  user-select: none;
+}
+
+.sheet { position: relative; display: block; width: 100% }
+
+.league { fill: var(--red); font: 700 13px var(--font-sans); letter-spacing: 0.18em }
+.team { fill: var(--old-ink); font: italic 700 30px var(--font-heading) }
+.name { fill: var(--old-ink); font: italic 700 24px var(--font-heading) }
+.heading { fill: var(--teal); stroke: var(--teal); stroke-width: 2 }
+.frame-number { fill: var(--paper); font: 700 17px var(--font-sans) }
+.rule { fill: none; stroke: var(--teal); stroke-width: 2 }
+.box { fill: transparent; stroke: var(--teal); stroke-opacity: 0.4 }
+
+.survived { stroke: var(--old-ink) }
+
+.tape { fill: #fff; filter: drop-shadow(0 1px 1.5px rgb(60 40 0 / 0.45)) }
+.tape-label { fill: #55606a; font: 700 14px var(--font-mono) }
+.count { fill: #2c3440; font: 700 24px var(--font-mono) }
