@@ -25,6 +25,13 @@ fn Cell.shows(self, frame: Frame, at: FrameIndex, ball: Ball) -> Bool {
   mark == mark_of(frame, at, ball)
 }
 
+// Whether this has all that could be read in `before`.
+pub spec fn Cell.keeps(self, before: Cell) -> Bool {
+  @total == before.total and every ball in 0..3 {
+    before.marks[ball] is none or @marks[ball] == before.marks[ball]
+  }
+}
+
 pub spec fn Line.fits(self, game: Game) -> Bool {
   every at in 0..frame_count {
     cell = @cells[at]

@@ -1,0 +1,97 @@
+// What the player has written on a sheet.
+import json { Json }
+import ./bowling { FrameIndex, frame_count, last_frame }
+import ./marks { Ball, Mark }
+import ./sheet { Box, Cell, Line, Sheet }
+
+pub data Note { ink: Mark? = none, pencil: List<Mark> = [] }
+pub Note is Json
+
+pub data Notes { boxes: Map<Box, Note> = Map() }
+pub Notes is Json
+
+// Every mark that can be written, in the order of the keypad.
+pub const all_marks: List<Mark> = List.filled_by(10, pins => Mark.pins(pins)) + [:spare, :strike]
+
+// No frame starts with a spare, and only the last has a strike past its first box.
+pub fn can_hold(box: Box, mark: Mark) -> Bool {
+  match mark {
+    :pins(_) => true
+    :spare => box.ball > 0
+    :strike => box.ball == 0 or box.frame == last_frame
+    :unused => false
+  }
+}
+
+pub fn Notes.at(self, box: Box) -> Note { @boxes.get(box) else Note {} }
+
+// The pencil marks stay under the ink, and show again if it's rubbed out.
+pub fn Notes.write(edit self, box: Box, mark: Mark) {
+  claim @at(box) == Note { ..(old self).at(box), ink: mark }
+  claim every other: Box { other == box or @at(other) == (old self).at(other) }
+
+  @boxes.get_or_insert(box, Note {}).ink = mark
+}
+
+// Pencils a candidate in, or takes it out if it's there. Ink in the box turns back into doubt.
+pub fn Notes.toggle_pencil(edit self, box: Box, mark: Mark) {
+  claim every other: Box { other == box or @at(other) == (old self).at(other) }
+
+  note = @at(box)
+  is_wanted = note.ink is not none or not note.pencil.has(mark)
+  pencil = all_marks.filter(other => if other == mark { is_wanted } else { note.pencil.has(other) })
+  @boxes[box] = Note { pencil }
+}
+
+// Rubs out the ink, or the pencil marks if there's no ink.
+pub fn Notes.rub_out(edit self, box: Box) {
+  claim @at(box).ink is none
+  claim every other: Box { other == box or @at(other) == (old self).at(other) }
+
+  note = @at(box)
+  if note.ink is none or note.pencil.is_empty() {
+    _ = @boxes.swap_remove(box)
+  } else {
+    @boxes[box] = Note { pencil: note.pencil }
+  }
+}
+
+// The sheet as it reads with the player's ink on it.
+pub fn Notes.laid_over(self, sheet: Sheet) -> Sheet {
+  // Nothing that the player writes can change the evidence.
+  claim result.counts == sheet.counts and result.lines.size == sheet.lines.size
+  claim every bowler, line in sheet.lines {
+    every at, cell in line.cells { result.lines[bowler].cells[at].keeps(cell) }
+  }
+
+  lines = List.filled_by(sheet.lines.size, bowler => Line {
+    cells: List.filled_by(frame_count, at => @fill(sheet.lines[bowler].cells[at], bowler, at)),
+  })
+
+  Sheet { lines, counts: sheet.counts }
+}
+
+// A box that the rolls before it leave unused reads as that, whatever ink is in it.
+fn Notes.fill(self, cell: Cell, bowler: Size, frame: FrameIndex) -> Cell {
+  claim result.keeps(cell)
+
+  first = cell.marks[0] else @ink(bowler, frame, 0)
+  is_over = first == Mark.strike and frame < last_frame
+  second = cell.marks[1] else if is_over { :unused } else { @ink(bowler, frame, 1) }
+  is_open = first is some(:pins(_)) and second is some(:pins(_))
+  third = cell.marks[2] else if is_open { :unused } else { @ink(bowler, frame, 2) }
+  Cell { marks: [first, second, third], total: cell.total }
+}
+
+fn Notes.ink(self, bowler: Size, frame: FrameIndex, ball: Ball) -> Mark? {
+  @boxes.get(Box { bowler, frame, ball })?.ink
+}
+
+// A number that clears the pins left by the roll before is written as a spare, as a scorer would.
+pub fn as_scored(mark: Mark, box: Box, sheet: Sheet) -> Mark {
+  if box.ball == 0 { return mark }
+  match (sheet.mark(Box { ..box, ball: box.ball - 1 }), mark) {
+    (some(:pins(fallen)), :pins(pins)) if fallen == 10 - pins => :spare
+    else => mark
+  }
+}

@@ -1,0 +1,53 @@
+import ./samples { line, line_text }
+
+fn box(frame: FrameIndex, ball: Ball) -> Box { Box { bowler: 0, frame, ball } }
+
+fn sheet_of(text: Str) -> Sheet { Sheet { lines: [line(text)], counts: List.filled(10, 0) } }
+
+fn reading(notes: Notes, text: Str) -> Text { line_text(notes.laid_over(sheet_of(text)).lines[0]) }
+
+test "a strike closes its frame, and ink in the second box waits for a change of mind" {
+  var notes = Notes {}
+  notes.write(box(0, 1), :spare)
+  notes.write(box(0, 0), :strike)
+  expect reading(notes, "??").starts_with("X ??")
+  notes.write(box(0, 0), :pins(4))
+  expect reading(notes, "??").starts_with("4/ ??")
+}
+
+test "the last frame's third box closes only once the frame is known to be open" {
+  var notes = Notes {}
+  notes.write(box(9, 1), :pins(3))
+  expect reading(notes, "??").ends_with(" ?3?")
+  notes.write(box(9, 0), :strike)
+  expect reading(notes, "??").ends_with(" X3?")
+  notes.write(box(9, 0), :pins(5))
+  expect reading(notes, "??").ends_with(" 53")
+}
+
+test "pencil marks keep their order, and outlast the ink over them" {
+  var notes = Notes {}
+  for mark in [Mark.strike, :pins(7), :pins(2), :pins(7)] { notes.toggle_pencil(box(0, 0), mark) }
+  notes.write(box(0, 0), :pins(2))
+  notes.rub_out(box(0, 0))
+  expect notes.at(box(0, 0)) == Note { pencil: [:pins(2), :strike] }
+  notes.rub_out(box(0, 0))
+  expect notes == Notes {}
+}
+
+test "a 3 after a 7 is a spare" {
+  sheet = sheet_of("7? ??")
+  expect as_scored(:pins(3), box(0, 1), sheet) == :spare
+  expect as_scored(:pins(2), box(0, 1), sheet) == :pins(2)
+  expect as_scored(:pins(3), box(1, 0), sheet) == :pins(3)
+}
+
+test "every mark of every legal frame can be written in its box" {
+  at = each(0, 9)
+  for frame in bowling.legal_frames(at) {
+    for ball in 0..3 {
+      mark = marks.mark_of(frame, at, ball)
+      expect mark == :unused or (all_marks.has(mark) and can_hold(box(at, ball), mark))
+    }
+  }
+}
