@@ -6,11 +6,13 @@
   --font-heading: "Iowan Old Style", "Palatino Linotype", Georgia, "Liberation Serif", serif;
   --font-mono: ui-monospace, Menlo, Consolas, "DejaVu Sans Mono", monospace;
   --table: #0e3539;
+  --raised: #1f5258;
   --paper: #fdf6e0;
   --teal: #17656b;
   --red: #c0312a;
   --gold: #ffc94d;
   --old-ink: #26222b;
+  --ink: #1746c2;
 }
 
 :root { background: var(--table) url(/formica.svg) }
@@ -34,6 +36,8 @@ body { background: none }
 
 h1 { margin: 0; font: italic 700 2rem/1.1 var(--font-heading); color: var(--gold) }
 h1 span { color: var(--paper) }
+
+main { display: grid; gap: 1.25rem }
 
 @media (max-width: 700px) {
   .table { padding: 0 0.4rem }

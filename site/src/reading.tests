@@ -24,3 +24,21 @@ pub fn drawn_line(tab: BrowserTab, bowler: Int) -> Text {
 
   words.join(" ").replace("–", "-")
 }
+
+pub fn penciled(tab: BrowserTab, bowler: Int, frame: Int, ball: Int) -> Text {
+  marks = "#box-{bowler}-{frame}-{ball} .pencil .handwriting"
+  List
+    .filled_by(
+      tab.count(css(marks)),
+      i => tab.attribute(css("{marks}:nth-child({i + 1})"), "data-text") else "",
+    )
+    .join("")
+}
+
+pub fn selected(tab: BrowserTab) -> Text? { tab.attribute(css(".roll[aria-current=true]"), "id") }
+
+// Clicks a box, and presses a key.
+pub fn write(tab: BrowserTab, bowler: Int, frame: Int, ball: Int, key: Str) {
+  tab.click(box(bowler, frame, ball))
+  tab.press(key)
+}

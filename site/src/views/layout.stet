@@ -91,3 +91,41 @@ pub fn Rect.joined(self, other: Rect) -> Rect {
 
 // A number from -1 to 1 that looks random, but is always the same for a place and a `salt`.
 pub fn Rect.wobble(self, salt: F64) -> F64 { (@x * 12.9898 + @y * 78.233 + salt * 37.719).sin() }
+
+// One of `count` equal places in a rectangle, for a pencil mark.
+pub fn Rect.slot(self, index: Int, count: Int) -> Rect {
+  columns = if count <= 4 { min(count, 2) } else if count <= 9 { 3 } else { 4 }
+  rows = count.ceil_div(columns)
+  (width, height) = ((@width - 4.0) / F64(columns), (@height - 4.0) / F64(rows))
+  Rect {
+    x: @x + 2.0 + F64(index % columns) * width,
+    y: @y + 2.0 + F64(index / columns) * height,
+    width,
+    height,
+  }
+}
+
+pub table Direction | dx: F64 | dy: F64 {
+  left              | -1.0    | 0.0
+  right             | 1.0     | 0.0
+  up                | 0.0     | -1.0
+  down              | 0.0     | 1.0
+}
+
+// The box that an arrow key leads to, which is none at the edge of the sheet.
+pub fn Layout.neighbor(self, from: Box, direction: Direction, boxes: [Box]) -> Box? {
+  here = @box(from)
+  ahead = boxes.filter(box => {
+    there = @box(box)
+    if direction.dy == 0.0 {
+      there.y == here.y and (there.x - here.x) * direction.dx > 0.0
+    } else {
+      (there.y - here.y) * direction.dy > 0.0
+    }
+  })
+
+  try ahead.min_by(box => {
+    there = @box(box)
+    ((there.y - here.y).abs(), (there.center_x() - here.center_x()).abs())
+  })
+}

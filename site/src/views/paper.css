@@ -14,7 +14,9 @@
 .heading { fill: var(--teal); stroke: var(--teal); stroke-width: 2 }
 .frame-number { fill: var(--paper); font: 700 17px var(--font-sans) }
 .rule { fill: none; stroke: var(--teal); stroke-width: 2 }
-.box { fill: transparent; stroke: var(--teal); stroke-opacity: 0.4 }
+
+.cursor { fill: none; stroke: var(--ink); stroke-width: 4.5; pointer-events: none }
+.cursor.penciling { stroke: #37393f; stroke-dasharray: 7 4 }
 
 .survived { stroke: var(--old-ink) }
 

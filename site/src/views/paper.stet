@@ -1,8 +1,10 @@
 // The score sheet: its printed form, the drink on it, and what's written there.
+import ../pen
 import ../play
 import ../rules/bowling { FrameIndex, frame_count, last_frame }
-import ../rules/sheet { Box, Sheet, boxes_in }
+import ../rules/sheet { Sheet, boxes_in }
 import ./layout { Layout, Rect }
+import ./roll_box { RollBox }
 import ./shapes { Area, Handwriting, Print }
 import ./stain { Stain }
 
@@ -20,9 +22,10 @@ fn erased_spots(sheet: Sheet, layout: Layout) -> List<Rect> {
 pub view Paper() {
   live layout = play.layout
   live soaked = erased_spots(play.sheet, @layout)
+  live wet = erased_spots(play.reading, @layout)
 
   <div class="paper">
-    <Stain layout={@layout} soaked={@soaked} wet={@soaked}/>
+    <Stain layout={@layout} soaked={@soaked} wet={@wet}/>
     <svg
       class="sheet"
       viewBox="0 0 {@layout.width()} {@layout.height()}"
@@ -38,6 +41,7 @@ pub view Paper() {
         }
       }
       <Tape/>
+      <Area class="cursor" class.penciling={pen.is_pencil} of={@layout.box(pen.selected)} rx="5"/>
     </svg>
   </div>
 }
@@ -63,17 +67,6 @@ view Form() {
       <Area class="rule" of={@layout.name(bowler)}/>
       <Print class="name" within={@layout.name(bowler)}>{name}</Print>
       for frame in 0..frame_count { <Area class="rule" of={@layout.cell(bowler, frame)}/> }
-    }
-  </g>
-}
-
-view RollBox(box: Box) {
-  live place = play.layout.box(box)
-
-  <g id="box-{box.bowler}-{box.frame}-{box.ball}">
-    <Area class="box" of={@place}/>
-    if play.sheet.mark(box) is some(mark) {
-      <Handwriting class="survived" text={mark.symbol()} within={@place} size={30.0}/>
     }
   </g>
 }

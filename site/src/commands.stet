@@ -1,0 +1,52 @@
+// What the keys do.
+import widgets/shortcuts { Command }
+import ./pen
+import ./play
+import ./rules/marks { Mark }
+import ./views/layout { Direction }
+
+pub type Action = enter(Mark) | move(Direction) | rub_out | toggle_pencil | undo | redo
+
+// These are the ones that the help lists.
+pub const listed: List<Command<Action>> = [
+  Command { id: :enter(:strike), label: "Strike", keys: "x" },
+  Command { id: :enter(:spare), label: "Spare", keys: "/" },
+  Command { id: :toggle_pencil, label: "Pencil or ink", keys: "p" },
+  Command { id: :rub_out, label: "Rub out", keys: "backspace" },
+  Command { id: :undo, label: "Undo", keys: "mod+z" },
+  Command { id: :redo, label: "Redo", keys: "mod+shift+z" },
+]
+
+const digits: List<Command<Action>> = List.filled_by(10, pins => Command {
+  id: Action.enter(:pins(pins)),
+  label: "{pins}",
+  keys: "{pins}",
+})
+
+const arrows: List<Command<Action>> = Direction.all.map(direction => Command {
+  id: Action.move(direction),
+  label: direction.name,
+  keys: direction.name,
+})
+
+const alternatives: List<Command<Action>> = [
+  Command { id: :enter(:pins(0)), label: "Miss", keys: "-" },
+  Command { id: :enter(:strike), label: "Strike", keys: "shift+x" },
+  Command { id: :rub_out, label: "Rub out", keys: "delete" },
+  Command { id: :redo, label: "Redo", keys: "mod+y" },
+]
+
+const commands = listed + digits + arrows + alternatives
+
+var listener = shortcuts.Listener()
+
+pub fn press(key: KeyEvent) {
+  match @listener.press(key, commands) else return {
+    :enter(mark) => pen.enter(mark)
+    :move(direction) => pen.move(direction)
+    :rub_out => pen.rub_out()
+    :toggle_pencil => pen.toggle_pencil()
+    :undo => play.undo()
+    :redo => play.redo()
+  }
+}

@@ -1,0 +1,74 @@
+// Which box the player is at, and what they write there.
+import widgets/toasts
+import ./play
+import ./rules/marks { Mark }
+import ./rules/notes { as_scored, can_hold }
+import ./rules/sheet { Box }
+import ./views/layout { Direction }
+
+var chosen: Box? = none
+pub var is_pencil = false
+
+live first_erased = play.sheet.boxes().first_where(box => play.sheet.mark(box) is none)
+  else panic("most of a sheet is erased")
+
+// For a moment after a smaller sheet is opened, the chosen box may be off it.
+pub live selected = if @chosen is some(box) and box.bowler < play.id.level.bowlers {
+  box
+} else {
+  @first_erased
+}
+
+task start_each_sheet_afresh {
+  restart on play.id
+
+  @chosen = none
+}
+
+pub fn id_of(box: Box) -> HtmlName { "box-{box.bowler}-{box.frame}-{box.ball}" }
+
+pub fn select(box: Box) { @chosen = box }
+
+pub fn move(direction: Direction) {
+  next = play.layout.neighbor(@selected, direction, play.sheet.boxes()) else @selected
+  select(next)
+  Window.focus(id_of(next))
+}
+
+pub fn toggle_pencil() { @is_pencil = not @is_pencil }
+
+// Why nothing can be written in the selected box, if that's so.
+pub live obstacle: Text? = if play.sheet.mark(@selected) is not none {
+  "That box stayed dry, so it's already right."
+} else if play.reading.mark(@selected) == Mark.unused {
+  "That frame is over, so no ball goes in this box."
+} else {
+  none
+}
+
+pub fn enter(mark: Mark) {
+  box = @selected
+  if @obstacle is some(reason) { return toasts.show(reason) }
+  if not can_hold(box, mark) {
+    return toasts.show(
+      if mark == :spare {
+        "A frame can't start with a spare."
+      } else {
+        "A strike goes in the frame's first box."
+      }
+    )
+  }
+
+  scored = as_scored(mark, box, play.reading)
+  if @is_pencil {
+    play.change(notes => notes.toggle_pencil(box, scored))
+  } else {
+    play.change(notes => notes.write(box, scored))
+  }
+}
+
+pub fn rub_out() {
+  box = @selected
+  if @obstacle is some(reason) { return toasts.show(reason) }
+  play.change(notes => notes.rub_out(box))
+}

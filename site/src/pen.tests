@@ -1,0 +1,76 @@
+import test_tabs { css, open_tab }
+import ./reading { box, drawn_line, penciled, selected, write }
+
+with test_tabs
+
+test "the keypad and the keyboard both write, starting in the first erased box" {
+  tab = open_tab("/")
+  tab.click("Write miss")
+  write(tab, 0, 2, 0, "x")
+  expect drawn_line(tab, 0).starts_with("7-=7 3?")
+  expect tab.attribute(box(0, 2, 0), "aria-label")?.ends_with("frame 3, first roll: strike") == true
+}
+
+test "a number that clears the pins is written as a spare" {
+  tab = open_tab("/")
+  write(tab, 0, 1, 1, "7")
+  expect drawn_line(tab, 0).starts_with("7?=7 3/")
+}
+
+test "a mark that can't go in a box is refused with a reason" {
+  tab = open_tab("/")
+  before = drawn_line(tab, 0)
+  write(tab, 0, 0, 0, "4")
+  expect tab.is_visible("That box stayed dry, so it's already right.")
+    and tab.is_disabled("Write 4")
+  write(tab, 0, 0, 1, "x")
+  expect tab.is_visible("A strike goes in the frame's first box.")
+    and tab.is_disabled("Write strike")
+  write(tab, 0, 2, 0, "/")
+  expect tab.is_visible("A frame can't start with a spare.") and tab.is_disabled("Write spare")
+  expect drawn_line(tab, 0) == before and tab.is_disabled("Undo")
+  write(tab, 0, 2, 0, "x")
+  write(tab, 0, 2, 1, "3")
+  expect tab.is_visible("That frame is over, so no ball goes in this box.")
+}
+
+test "pencil marks toggle, hide under ink and come back" {
+  tab = open_tab("/")
+  tab.click(box(1, 2, 0))
+  tab.click("Pencil")
+  for key in ["x", "4", "7", "4"] { tab.press(key) }
+  expect penciled(tab, 1, 2, 0) == "7X"
+  tab.press("p")
+  tab.press("7")
+  expect penciled(tab, 1, 2, 0) == ""
+  tab.click("Rub out")
+  expect penciled(tab, 1, 2, 0) == "7X"
+  tab.press("backspace")
+  expect penciled(tab, 1, 2, 0) == ""
+}
+
+test "writing the same mark twice is one step to undo" {
+  tab = open_tab("/")
+  tab.press("2")
+  tab.press("2")
+  tab.click("Undo")
+  expect drawn_line(tab, 0).starts_with("7?") and tab.is_disabled("Undo")
+  tab.press("ctrl+shift+z")
+  expect drawn_line(tab, 0).starts_with("72") and tab.is_disabled("Redo")
+}
+
+test "the arrows follow the sheet as it's drawn, and stop at its edges" {
+  tab = open_tab("/")
+  for key in ["right", "down", "down"] { tab.press(key) }
+  expect selected(tab) == "box-1-1-0" and tab.is_focused(box(1, 1, 0))
+  tab.resize(390, 800)
+  for key in ["down", "left"] { tab.press(key) }
+  expect selected(tab) == "box-0-2-1"
+}
+
+test "a box on the fourth line isn't kept for a sheet of two" {
+  tab = open_tab("/?sheet=flood-1")
+  tab.click(box(3, 4, 1))
+  tab.visit("/?sheet=splash-1")
+  expect selected(tab) == "box-0-0-1" and tab.count(css(".name")) == 2
+}

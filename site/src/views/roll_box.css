@@ -1,0 +1,18 @@
+.roll { cursor: pointer; outline: none; -webkit-tap-highlight-color: transparent }
+.box { fill: transparent; stroke: var(--teal); stroke-opacity: 0.4 }
+
+@media (hover: hover) {
+  .roll:hover .box { fill: rgb(255 255 255 / 0.3) }
+}
+
+.survived { stroke: var(--old-ink) }
+.ink { stroke: var(--ink) }
+.pencil { stroke: #37393f }
+
+@media (prefers-reduced-motion: no-preference) {
+  .ink :global(path) { stroke-dasharray: 1.1; animation: write 0.28s ease-out }
+}
+
+@keyframes write {
+  from { stroke-dashoffset: 1.1 }
+}
