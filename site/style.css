@@ -25,22 +25,8 @@ body { background: none }
   background: none;
 }
 
-.masthead {
-  display: flex;
-  flex-wrap: wrap;
-  align-items: center;
-  gap: 0.6rem 1.5rem;
-  padding-block: 1rem 1.25rem;
-  color: var(--paper);
-}
-
-h1 { margin: 0; font: italic 700 2rem/1.1 var(--font-heading); color: var(--gold) }
-h1 span { color: var(--paper) }
-
 main { display: grid; gap: 1.25rem }
 
 @media (max-width: 700px) {
   .table { padding: 0 0.4rem }
-  .masthead { padding: 0.7rem 0.3rem 1rem }
-  h1 { font-size: 1.35rem }
 }

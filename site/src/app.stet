@@ -2,11 +2,12 @@ import widgets/toasts
 import widgets/tooltips
 import ./commands
 import ./views/keypad { Keypad }
+import ./views/masthead { Masthead }
 import ./views/paper { Paper }
 
 view Page() {
   <div class="table light" on.keydown={commands.press(event)}>
-    <header class="masthead"><h1>"The Soggy " <span>"Bowling Sheet"</span></h1></header>
+    <Masthead/>
     <main>
       <Paper/>
       <div class="dock"><Keypad/></div>

@@ -10,10 +10,10 @@ test "the first sheet shows what survived, and the machine's counts" {
   expect tab.texts(css(".count")) == ["17", "20", "20", "19", "14", "16", "17", "20", "20", "34"]
 }
 
-test "an address names a sheet, and one that's wrong opens the first" {
+test "an address names a sheet, and one that's wrong opens the latest" {
   tab = open_tab("/?sheet=flood-1")
   expect tab.count(css(".name")) == 4
   expect drawn_line(tab, 3) == "??=26 ?? ??=54 ?2 9?=69 7? ?? 6?=127 ?? ???"
   tab.visit("/?sheet=flood-0")
-  expect tab.texts(css(".league")) == ["STARLITE LANES ✦ SPLASH No. 1"]
+  expect tab.texts(css(".league")) == ["STARLITE LANES ✦ FLOOD No. 1"]
 }

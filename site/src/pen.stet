@@ -4,6 +4,7 @@ import ./play
 import ./rules/marks { Mark }
 import ./rules/notes { as_scored, can_hold }
 import ./rules/sheet { Box }
+import ./shelf
 import ./views/layout { Direction }
 
 var chosen: Box? = none
@@ -13,14 +14,14 @@ live first_erased = play.sheet.boxes().first_where(box => play.sheet.mark(box) i
   else panic("most of a sheet is erased")
 
 // For a moment after a smaller sheet is opened, the chosen box may be off it.
-pub live selected = if @chosen is some(box) and box.bowler < play.id.level.bowlers {
+pub live selected = if @chosen is some(box) and box.bowler < shelf.id.level.bowlers {
   box
 } else {
   @first_erased
 }
 
 task start_each_sheet_afresh {
-  restart on play.id
+  restart on shelf.id
 
   @chosen = none
 }

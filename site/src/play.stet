@@ -1,18 +1,29 @@
-// The sheet that's on the table.
-import router
+// The sheet that's on the table, and the player's work on it.
+import json { Json }
+import storage
 import extra/undo { History }
-import ./rules/deal { SheetId, deal }
+import ./rules/deal { deal }
 import ./rules/notes { Notes }
+import ./shelf
 import ./views/layout { Layout }
 
-const first_sheet = SheetId { level: :splash, number: 1 }
+data Work { notes: Notes = Notes {} }
+Work is Json
 
-pub live id = SheetId.parse(router.query("sheet") else "") else first_sheet
-pub live dealt = deal(@id)
+// The work on each sheet, by the sheet's name.
+data Saved { sheets: Map<Text, Work> = Map() }
+Saved is Json
+
+var history = History<Notes>.new()
+
+// An Undo after another tab's change would wipe that change out.
+live saved = storage.slot("soggy-bowling/work", Saved {}, on.outside_change: @history.clear())
+
+pub live dealt = deal(shelf.id)
 pub live sheet = @dealt.puzzle.sheet
 
-pub var notes = Notes {}
-var history = History<Notes>.new()
+live work = @saved.value.sheets.get(shelf.id.text()) else Work {}
+pub live notes = @work.notes
 
 // The sheet with the player's ink on it.
 pub live reading = @notes.laid_over(@sheet)
@@ -20,14 +31,35 @@ pub live reading = @notes.laid_over(@sheet)
 pub live can_undo = @history.can_undo()
 pub live can_redo = @history.can_redo()
 
-pub fn change(make_change: fn(edit Notes)) { @history.change(edit @notes, make_change) }
+task keep_history_to_one_sheet {
+  restart on shelf.id
 
-pub fn undo() { @history.undo(edit @notes) }
+  @history.clear()
+}
 
-pub fn redo() { @history.redo(edit @notes) }
+fn save(notes: Notes) {
+  name = shelf.id.text()
+  @saved.change(it => it.sheets.get_or_insert(name, Work {}).notes = notes)
+}
+
+pub fn change(make_change: fn(edit Notes)) {
+  var changed = copy @notes
+  @history.change(edit changed, make_change)
+  save(changed)
+}
+
+pub fn undo() {
+  var earlier = copy @notes
+  if @history.undo(edit earlier) { save(earlier) }
+}
+
+pub fn redo() {
+  var later = copy @notes
+  if @history.redo(edit later) { save(later) }
+}
 
 var is_narrow = is_window_narrow()
-pub live layout = Layout { bowlers: @id.level.bowlers, is_tall: @is_narrow }
+pub live layout = Layout { bowlers: shelf.id.level.bowlers, is_tall: @is_narrow }
 
 fn is_window_narrow() -> Bool { Window.matches_media("(max-width: 700px)") }
 

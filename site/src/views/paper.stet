@@ -3,6 +3,7 @@ import ../pen
 import ../play
 import ../rules/bowling { FrameIndex, frame_count, last_frame }
 import ../rules/sheet { Sheet, boxes_in }
+import ../shelf
 import ./layout { Layout, Rect }
 import ./roll_box { RollBox }
 import ./shapes { Area, Handwriting, Print }
@@ -50,7 +51,7 @@ view Title() {
   live left = play.layout.margin() + 2.0
 
   <text class="league" x={@left} y="32">
-    "STARLITE LANES ✦ {play.id.level.label.upper_ascii()} No. {play.id.number}"
+    "STARLITE LANES ✦ {shelf.id.level.label.upper_ascii()} No. {shelf.id.number}"
   </text>
   <text class="team" x={@left} y="66">{play.dealt.team_name}</text>
 }

@@ -22,6 +22,7 @@ pub view RollBox(box: Box) {
     aria-current={@is_selected}
     aria-label="{box_name(box, play.dealt.names)}: {contents(@mark, @pencil, @is_dry)}"
     on.click={pen.select(box)}
+    on.keydown.enter={pen.select(box)}
     on.focus={pen.select(box)}
   >
     <Area class="box" of={@place}/>

@@ -1,0 +1,64 @@
+import test_tabs { css, open_tab, wait }
+import ./reading { drawn_line, penciled, write }
+
+with test_tabs
+
+test "ink and pencil outlast a reload, and stay with their own sheet" {
+  tab = open_tab("/")
+  tab.press("2")
+  tab.press("p")
+  write(tab, 1, 1, 0, "x")
+  tab.click("Next sheet")
+  expect tab.address() == "/?sheet=splash-2"
+  expect penciled(tab, 1, 1, 0) == "" and tab.is_disabled("Undo")
+  tab.click("Previous sheet")
+  tab.reload()
+  expect drawn_line(tab, 0).starts_with("72") and penciled(tab, 1, 1, 0) == "X"
+}
+
+test "each level, and the bare address, go back to where they were left" {
+  tab = open_tab("/?sheet=spill-7")
+  tab.click("Splash")
+  expect tab.address() == "/?sheet=splash-1" and not tab.is_visible("Previous sheet")
+  tab.click("Spill")
+  expect tab.address() == "/?sheet=spill-7" and tab.is_visible("Previous sheet")
+  tab.visit("/")
+  expect tab.address() == "/?sheet=spill-7"
+}
+
+test "two tabs share their work, and neither's Undo wipes out the other's" {
+  one = open_tab("/")
+  other = open_tab("/")
+  one.press("2")
+  write(other, 0, 1, 1, "/")
+  wait(1s)
+  expect drawn_line(one, 0).starts_with("72=7 3/") and one.is_disabled("Undo")
+  other.click("Flood")
+  wait(1s)
+  expect one.count(css(".name")) == 2
+}
+
+test "starting over can be undone" {
+  tab = open_tab("/")
+  expect tab.is_disabled("Start over")
+  tab.press("2")
+  tab.click("Start over")
+  expect drawn_line(tab, 0).starts_with("7?")
+  tab.click("Undo")
+  expect drawn_line(tab, 0).starts_with("72")
+}
+
+test "the copied link names the sheet" {
+  tab = open_tab("/?sheet=spill-7")
+  tab.click("Copy a link to this sheet")
+  expect tab.copied()?.ends_with("/?sheet=spill-7") == true
+}
+
+test "damaged saves don't stop the page" {
+  tab = open_tab("/")
+  tab.store(:local, "soggy-bowling/work", "[oops")
+  tab.store(:local, "soggy-bowling/recent", `{"sheets":[{"level":"soup","number":0}]}`)
+  tab.visit("/")
+  tab.press("2")
+  expect drawn_line(tab, 0).starts_with("72")
+}
