@@ -43,6 +43,10 @@ pub data Range { low: Int, high: Int }
 
 pub fn Range.has(self, number: Int) -> Bool { @low <= number <= @high }
 
+pub fn Range.exact(self) -> Int? {
+  if @low == @high { @low } else { none }
+}
+
 // The fewest and the most pins that may have fallen in a frame.
 pub fn Options.pins(self, at: FrameIndex) -> Range {
   claim every frame in @frames[at] { result.has(frame.pins()) }

@@ -43,3 +43,8 @@ pub fn Puzzle.erase(edit self, spots: [Spot], most_ways: Int) -> ignorable Bool 
 pub fn Puzzle.answer(self, box: Box) -> Mark {
   mark_of(@team[box.bowler].frames[box.frame], box.frame, box.ball)
 }
+
+// `reading` is the sheet with the player's ink on it.
+pub fn Puzzle.is_solved_by(self, reading: Sheet) -> Bool {
+  @sheet.boxes().all(box => reading.mark(box) == @answer(box))
+}

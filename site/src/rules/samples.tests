@@ -1,6 +1,8 @@
 // Lets a test write a game as a scorer would.
 import ./bowling { Game, legal_frames }
 import ./marks { Mark, written }
+import ./notes { Notes }
+import ./puzzle { Puzzle }
 import ./sheet { Cell, Line }
 
 // Reads ten frames, such as "X 7/ 9- …".
@@ -45,4 +47,10 @@ pub fn line_text(soggy: Line) -> Text {
   }
 
   words.join(" ").replace("–", "-")
+}
+
+pub fn solved_notes(puzzle: Puzzle) -> Notes {
+  var notes = Notes {}
+  for box in puzzle.sheet.boxes() { notes.write(box, puzzle.answer(box)) }
+  notes
 }

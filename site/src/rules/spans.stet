@@ -59,6 +59,20 @@ fn Way.can_take(self, scoring: Scoring, at: FrameIndex, options: Options) -> Boo
   }
 }
 
+// Lists the ways that one frame may have scored, whatever the totals say.
+pub fn possible_scorings(options: Options, at: FrameIndex) -> List<Scoring> {
+  claim every game: Game {
+    if options.allow(game) { result.has(scoring_of(game, at)) }
+  }
+
+  start = Way { from: at }
+  prove every game: Game {
+    if options.allow(game) { start.can_take(scoring_of(game, at), at, options) }
+  }
+
+  scorings(at).filter(scoring => start.can_take(scoring, at, options))
+}
+
 fn Way.with(self, scoring: Scoring) -> Way {
   Way { from: @from, scorings: @scorings + [scoring], points: @points + scoring.points() }
 }

@@ -1,0 +1,123 @@
+// Checks the player's ink against the evidence. It never looks at the answers.
+import ./bowling { FrameIndex, Game, frame_count }
+import ./counts { pins_left }
+import ./knowledge { Knowledge }
+import ./options { Options, Range }
+import ./sheet { Line }
+import ./spans { Span, possible_scorings, spans_of }
+
+pub type Verdict = unsettled | right | wrong
+
+// The least and the most that a frame may score. It's none if the marks that it needs are illegal.
+pub fn score_range(options: Options, at: FrameIndex) -> Range? {
+  claim every game: Game {
+    if options.allow(game) { result is some(range) and range.has(game.score(at)) }
+  }
+
+  points = possible_scorings(options, at).map(scoring => Int(scoring.points()))
+  Range { low: try points.min(), high: try points.max() }
+}
+
+fn judge(range: Range, wanted: Int) -> Verdict {
+  if not range.has(wanted) { return :wrong }
+  if range.low == range.high { :right } else { :unsettled }
+}
+
+pub fn judge_span(line: Line, options: Options, span: Span) -> Verdict {
+  // Ink that a real game could have is never called wrong.
+  claim every game: Game {
+    if line.fits(game) and options.allow(game) { result != :wrong }
+  }
+
+  points = span.points(line) else return :unsettled
+  var low = 0, high = 0
+  for at in span.from..span.end {
+    invariant every game: Game {
+      if options.allow(game) {
+        low <= game.total_before(at) - game.total_before(span.from) <= high
+      }
+    }
+
+    score = score_range(options, at) else return :unsettled
+    low += score.low
+    high += score.high
+  }
+
+  judge(Range { low, high }, points)
+}
+
+pub fn judge_count(known: Knowledge, at: FrameIndex) -> Verdict {
+  claim every team: List<Game> {
+    if known.sheet.fits(team) { result != :wrong }
+  }
+
+  if known.lines.is_empty() or known.lines.any(line => line.frames[at].is_empty()) {
+    return :unsettled
+  }
+
+  // The count is right if what the others leave is just what the first bowler knocked down.
+  left = pins_left(known.lines, 0, at, known.sheet.counts[at])
+  own = known.lines[0].pins(at)
+  judge(Range { low: left.low - own.high, high: left.high - own.low }, 0)
+}
+
+// The totals that survived, and those that the ink now gives by adding on or taking back a frame.
+pub fn running_totals(line: Line, options: Options) -> List<Int?> {
+  scores = List.filled_by(frame_count, at => score_range(options, at)?.exact())
+  var totals = line.cells.map(cell => cell.total)
+  for at in 0..frame_count {
+    before = if at == 0 { some(0) } else { totals[at - 1] }
+    if totals[at] is none and before is some(total) and scores[at] is some(score) {
+      totals[at] = total + score
+    }
+  }
+
+  for at in reverse 1..frame_count {
+    if totals[at - 1] is none
+        and totals[at] is some(total)
+        and scores[at] is some(score)
+        and score <= total {
+      totals[at - 1] = total - score
+    }
+  }
+
+  totals
+}
+
+// All that's wrong or right about one bowler's line.
+pub data LineAudit {
+  illegal_frames: List<Int>,
+  totals: List<Int?>,
+  // The verdict on each span is at its last frame, where its total is written.
+  verdicts: List<Verdict>,
+}
+
+pub data Audit { lines: List<LineAudit>, counts: List<Verdict> }
+
+fn audit_line(line: Line, options: Options) -> LineAudit {
+  var verdicts = List.filled(frame_count, Verdict.unsettled)
+  for span in spans_of(line) { verdicts[span.end - 1] = judge_span(line, options, span) }
+  LineAudit {
+    illegal_frames: List
+      .filled_by(frame_count, at => at)
+      .filter(at => options.frames[at].is_empty()),
+    totals: running_totals(line, options),
+    verdicts,
+  }
+}
+
+pub fn Audit.of(known: Knowledge) -> Audit {
+  Audit {
+    lines: List.filled_by(
+      known.lines.size,
+      bowler => audit_line(known.sheet.lines[bowler], known.lines[bowler]),
+    ),
+    counts: List.filled_by(frame_count, at => judge_count(known, at)),
+  }
+}
+
+pub fn Audit.problem_count(self) -> Int {
+  @counts.count(verdict => verdict == :wrong) + @lines.sum(
+    line => line.illegal_frames.size + line.verdicts.count(verdict => verdict == :wrong)
+  )
+}
