@@ -10,6 +10,7 @@
   --paper: #fdf6e0;
   --teal: #17656b;
   --red: #c0312a;
+  --green: #1d7a3e;
   --gold: #ffc94d;
   --old-ink: #26222b;
   --ink: #1746c2;

@@ -2,7 +2,9 @@
 import json { Json }
 import storage
 import extra/undo { History }
+import ./rules/audit { Audit }
 import ./rules/deal { deal }
+import ./rules/knowledge { Knowledge }
 import ./rules/notes { Notes }
 import ./shelf
 import ./views/layout { Layout }
@@ -27,6 +29,10 @@ pub live notes = @work.notes
 
 // The sheet with the player's ink on it.
 pub live reading = @notes.laid_over(@sheet)
+
+// What the marks say by themselves, before any sum is done.
+pub live at_a_glance = Knowledge(@reading)
+pub live audit = Audit.of(@at_a_glance)
 
 pub live can_undo = @history.can_undo()
 pub live can_redo = @history.can_redo()

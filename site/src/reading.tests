@@ -42,3 +42,17 @@ pub fn write(tab: BrowserTab, bowler: Int, frame: Int, ball: Int, key: Str) {
   tab.click(box(bowler, frame, ball))
   tab.press(key)
 }
+
+// The ids of the boxes, totals and counts that have a class, in the order of the sheet.
+pub fn ids(tab: BrowserTab, class: Str) -> List<Text> {
+  var all = List<Text>()
+  for bowler in 0..tab.count(css(".name")) {
+    for frame in 0..10 {
+      all.append(List.filled_by(3, ball => "box-{bowler}-{frame}-{ball}"))
+      all.push("total-{bowler}-{frame}")
+    }
+  }
+
+  all.append(List.filled_by(10, frame => "count-{frame}"))
+  all.filter(id => tab.count(css("#{id}{class}")) > 0)
+}

@@ -17,9 +17,3 @@
 
 .cursor { fill: none; stroke: var(--ink); stroke-width: 4.5; pointer-events: none }
 .cursor.penciling { stroke: #37393f; stroke-dasharray: 7 4 }
-
-.survived { stroke: var(--old-ink) }
-
-.tape { fill: #fff; filter: drop-shadow(0 1px 1.5px rgb(60 40 0 / 0.45)) }
-.tape-label { fill: #55606a; font: 700 14px var(--font-mono) }
-.count { fill: #2c3440; font: 700 24px var(--font-mono) }

@@ -1,19 +1,23 @@
 // The score sheet: its printed form, the drink on it, and what's written there.
 import ../pen
 import ../play
-import ../rules/bowling { FrameIndex, frame_count, last_frame }
+import ../rules/audit { Audit }
+import ../rules/bowling { frame_count }
 import ../rules/sheet { Sheet, boxes_in }
 import ../shelf
+import ./figures { Tape, Total }
 import ./layout { Layout, Rect }
 import ./roll_box { RollBox }
-import ./shapes { Area, Handwriting, Print }
+import ./shapes { Area, Print }
 import ./stain { Stain }
 
-fn erased_spots(sheet: Sheet, layout: Layout) -> List<Rect> {
+// Where the drink lies on a sheet. A total is dry again if the audit has worked it out.
+fn wet_spots(sheet: Sheet, audit: Audit?, layout: Layout) -> List<Rect> {
   var spots = sheet.boxes().filter(box => sheet.mark(box) is none).map(box => layout.box(box))
   for bowler, line in sheet.lines {
     for frame, cell in line.cells {
-      if cell.total is none { spots.push(layout.total(bowler, frame)) }
+      total = if audit is some(checked) { checked.lines[bowler].totals[frame] } else { cell.total }
+      if total is none { spots.push(layout.total(bowler, frame)) }
     }
   }
 
@@ -22,8 +26,8 @@ fn erased_spots(sheet: Sheet, layout: Layout) -> List<Rect> {
 
 pub view Paper() {
   live layout = play.layout
-  live soaked = erased_spots(play.sheet, @layout)
-  live wet = erased_spots(play.reading, @layout)
+  live soaked = wet_spots(play.sheet, none, @layout)
+  live wet = wet_spots(play.reading, play.audit, @layout)
 
   <div class="paper">
     <Stain layout={@layout} soaked={@soaked} wet={@wet}/>
@@ -70,38 +74,4 @@ view Form() {
       for frame in 0..frame_count { <Area class="rule" of={@layout.cell(bowler, frame)}/> }
     }
   </g>
-}
-
-view Total(bowler: Size, frame: FrameIndex) {
-  live place = play.layout.total(bowler, frame)
-
-  if play.sheet.lines[bowler].cells[frame].total is some(total) {
-    <g
-      id="total-{bowler}-{frame}"
-      class="total"
-      role="img"
-      aria-label="{play.dealt.names[bowler]}, total after frame {frame + 1}: {total}"
-    >
-      <Handwriting class="survived" text="{total}" within={@place} size={23.0}/>
-    </g>
-  }
-}
-
-// The pin machine's printout, which was stuck on after the spill.
-view Tape() {
-  live layout = play.layout
-
-  <Area class="tape" of={@layout.tape_label().joined(@layout.count(last_frame))}/>
-  <Print class="tape-label" within={@layout.tape_label()}>
-    if @layout.is_tall { "PINS" } else { "TEAM PINS" }
-  </Print>
-  for frame, count in play.sheet.counts key frame {
-    <g
-      class="count"
-      role="img"
-      aria-label="The team knocked down {count} pins in frame {frame + 1}"
-    >
-      <Print within={@layout.count(frame)}>"{count}"</Print>
-    </g>
-  }
 }

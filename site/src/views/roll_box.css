@@ -7,6 +7,8 @@
 
 .survived { stroke: var(--old-ink) }
 .ink { stroke: var(--ink) }
+.illegal .ink { stroke: var(--red) }
+.illegal .box { fill: rgb(192 49 42 / 0.16); stroke: var(--red); stroke-opacity: 1; stroke-dasharray: 4 3 }
 .pencil { stroke: #37393f }
 
 @media (prefers-reduced-motion: no-preference) {

@@ -13,14 +13,24 @@ pub view RollBox(box: Box) {
   live is_dry = play.sheet.mark(box) is not none
   live mark = play.reading.mark(box)
   live pencil = play.notes.at(box).pencil
+  live is_illegal =
+    not @is_dry and @mark is not none and play.audit.lines[box.bowler].illegal_frames.has(box.frame)
+  live remark = if @is_dry {
+    ", still dry"
+  } else if @is_illegal {
+    ", which can't be bowled"
+  } else {
+    ""
+  }
 
   <g
     id={pen.id_of(box)}
     class="roll"
+    class.illegal={@is_illegal}
     role="button"
     tabindex={if @is_selected { 0 } else { -1 }}
     aria-current={@is_selected}
-    aria-label="{box_name(box, play.dealt.names)}: {contents(@mark, @pencil, @is_dry)}"
+    aria-label="{box_name(box, play.dealt.names)}: {contents(@mark, @pencil)}{@remark}"
     on.click={pen.select(box)}
     on.keydown.enter={pen.select(box)}
     on.focus={pen.select(box)}
@@ -39,11 +49,8 @@ pub view RollBox(box: Box) {
   </g>
 }
 
-fn contents(written: Mark?, pencil: [Mark], is_dry: Bool) -> Text {
-  if written is some(mark) {
-    return if is_dry { "{spoken(mark)}, still dry" } else { spoken(mark) }
-  }
-
+fn contents(written: Mark?, pencil: [Mark]) -> Text {
+  if written is some(mark) { return spoken(mark) }
   if pencil.is_empty() { "erased" } else { "maybe {pencil.map(spoken).join(", ")}" }
 }
 
