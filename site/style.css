@@ -28,6 +28,21 @@ body { background: none }
 
 main { display: grid; gap: 1.25rem }
 
+/* A slip of paper beside the sheet. */
+.slip {
+  display: grid;
+  align-content: start;
+  gap: 0.5rem;
+  padding: 0.85rem 1rem 1rem;
+  border-radius: 4px;
+  background: var(--paper);
+  color: var(--old-ink);
+  box-shadow: 0 8px 20px rgb(0 0 0 / 0.3);
+}
+
+.slip h2 { margin: 0; color: var(--red); font: 700 0.75rem var(--font-sans); letter-spacing: 0.14em; text-transform: uppercase }
+.slip p { margin: 0 }
+
 @media (max-width: 700px) {
   .table { padding: 0 0.4rem }
 }

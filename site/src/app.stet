@@ -4,6 +4,7 @@ import ./commands
 import ./views/keypad { Keypad }
 import ./views/masthead { Masthead }
 import ./views/paper { Paper }
+import ./views/sums { Sums }
 
 view Page() {
   <div class="table light" on.keydown={commands.press(event)}>
@@ -11,6 +12,7 @@ view Page() {
     <main>
       <Paper/>
       <div class="dock"><Keypad/></div>
+      <Sums/>
     </main>
     <toasts.ToastList/>
     <tooltips.Tooltips/>

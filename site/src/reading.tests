@@ -56,3 +56,11 @@ pub fn ids(tab: BrowserTab, class: Str) -> List<Text> {
   all.append(List.filled_by(10, frame => "count-{frame}"))
   all.filter(id => tab.count(css("#{id}{class}")) > 0)
 }
+
+// The boxes that bonus arrows point to, such as "1-2-0".
+pub fn arrows(tab: BrowserTab) -> List<Text> {
+  List.filled_by(
+    tab.count(css(".bonus")),
+    i => tab.attribute(css(".arrows > path:nth-of-type({i + 1})"), "data-to") else "",
+  )
+}

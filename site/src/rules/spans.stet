@@ -22,6 +22,10 @@ pub fn spans_of(line: Line) -> List<Span> {
   spans
 }
 
+pub fn span_holding(line: Line, at: FrameIndex) -> Span? {
+  try spans_of(line).first_where(span => at < span.end)
+}
+
 // What a span scored, if the totals at both of its ends can be read.
 pub fn Span.points(self, line: Line) -> Int? {
   claim every game: Game {

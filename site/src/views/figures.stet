@@ -38,6 +38,11 @@ pub view Tape() {
   <Print class="tape-label" within={@layout.tape_label()}>
     if @layout.is_tall { "PINS" } else { "TEAM PINS" }
   </Print>
+}
+
+pub view Counts() {
+  live layout = play.layout
+
   for frame, count in play.sheet.counts key frame {
     verdict = play.audit.counts[frame]
     <g

@@ -5,10 +5,11 @@ import ../rules/audit { Audit }
 import ../rules/bowling { frame_count }
 import ../rules/sheet { Sheet, boxes_in }
 import ../shelf
-import ./figures { Tape, Total }
+import ./figures { Counts, Tape, Total }
 import ./layout { Layout, Rect }
 import ./roll_box { RollBox }
 import ./shapes { Area, Print }
+import ./spotlight { Arrows, Highlights }
 import ./stain { Stain }
 
 // Where the drink lies on a sheet. A total is dry again if the audit has worked it out.
@@ -38,6 +39,8 @@ pub view Paper() {
       aria-label="Score sheet"
     >
       <Title/>
+      <Tape/>
+      <Highlights/>
       <Form/>
       for bowler in 0..@layout.bowlers {
         for frame in 0..frame_count {
@@ -45,8 +48,9 @@ pub view Paper() {
           <Total bowler={bowler} frame={frame}/>
         }
       }
-      <Tape/>
+      <Counts/>
       <Area class="cursor" class.penciling={pen.is_pencil} of={@layout.box(pen.selected)} rx="5"/>
+      <Arrows/>
     </svg>
   </div>
 }

@@ -1,6 +1,7 @@
 // How the page names things.
 import ../rules/marks { Mark }
-import ../rules/sheet { Box }
+import ../rules/sheet { Box, Line }
+import ../rules/spans { Span }
 
 pub fn spoken(mark: Mark) -> Text {
   match mark {
@@ -20,4 +21,20 @@ pub table ordinal(ball: Int) -> Str {
 
 pub fn box_name(box: Box, names: [Text]) -> Text {
   "{names[box.bowler]}, frame {box.frame + 1}, {ordinal(box.ball)} roll"
+}
+
+// Such as "frame 3", "frames 3 and 4" or "frames 3 to 5", where `noun` is "frame".
+pub fn frames_name(span: Span, noun: Str) -> Text {
+  match span.end - span.from {
+    1 => "{noun} {span.end}"
+    2 => "{noun}s {span.from + 1} and {span.end}"
+    else => "{noun}s {span.from + 1} to {span.end}"
+  }
+}
+
+// A span's points, worked out from the totals at its ends, as in "46 − 7 = 39".
+pub fn difference(span: Span, line: Line) -> Text {
+  (some(before), some(after)) = (line.total_before(span.from), line.total_before(span.end))
+    else panic("a span runs between totals that survived")
+  if span.from == 0 { "{after}" } else { "{after} − {before} = {after - before}" }
 }
