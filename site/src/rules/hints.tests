@@ -1,0 +1,60 @@
+import random
+import ./deal { Level, SheetId, deal }
+import ./notes { Notes }
+import ./samples { solved_notes }
+
+const corner = Box { bowler: 0, frame: 0, ball: 0 }
+const flood = deal(SheetId { level: :flood, number: 3 }).puzzle
+
+// Solves a sheet by hints alone, and returns how many steps each had.
+fn follow_hints(level: Level, number: Int) -> List<Int> {
+  puzzle = deal(SheetId { level, number }).puzzle
+  var notes = Notes {}, lengths = List<Int>()
+  while find_hint(puzzle, notes.laid_over(puzzle.sheet), corner, level.most_ways) is some(hint) {
+    :deduction(deduction) = hint else panic("a hint wrote a wrong mark")
+    expect not deduction.answers.is_empty()
+    expect deduction.steps.all(step => not step.findings.is_empty())
+    for answer in deduction.answers { notes.write(answer.box, answer.mark) }
+    lengths.push(deduction.steps.size)
+  }
+
+  expect puzzle.is_solved_by(notes.laid_over(puzzle.sheet))
+  lengths
+}
+
+test "hints alone solve a sheet, in chains that are short enough to follow" {
+  lengths = follow_hints(each(Level.splash, Level.spill, Level.flood), each(1..=12))
+  expect lengths.all(length => length <= 10)
+}
+
+test "hints go on from whichever right marks the player has found" (seed: Int) {
+  var rng = random.new(seed)
+  var notes = Notes {}
+  for box in flood.sheet.boxes() {
+    if rng.chance(0.4) and flood.answer(box) != :unused { notes.write(box, flood.answer(box)) }
+  }
+
+  some(:deduction(deduction)) = find_hint(
+    flood,
+    notes.laid_over(flood.sheet),
+    corner,
+    Level.flood.most_ways,
+  ) else panic("there's no deduction")
+  expect not deduction.answers.is_empty()
+  expect deduction.answers.all(answer => answer.mark == flood.answer(answer.box))
+}
+
+test "a wrong strike is blamed, and not the box that it closes" {
+  puzzle = deal(SheetId { level: :splash, number: 1 }).puzzle
+  box = Box { bowler: 0, frame: 7, ball: 0 }
+  var notes = solved_notes(puzzle)
+  notes.write(box, :strike)
+  expect find_hint(puzzle, notes.laid_over(puzzle.sheet), corner, 2) == Hint.mistake(box)
+}
+
+test "of two hints as short as each other, the nearer is given" {
+  puzzle = deal(SheetId { level: :splash, number: 1 }).puzzle
+  near = Box { bowler: 1, frame: 6, ball: 1 }
+  expect find_hint(puzzle, puzzle.sheet, near, 2) is some(:deduction(deduction))
+    and deduction.answers == [Answer { box: near, mark: :pins(1) }]
+}
