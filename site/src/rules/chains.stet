@@ -41,7 +41,7 @@ fn places(bowlers: Size) -> List<Place> {
   })
 }
 
-fn answered_places(known: Knowledge) -> List<Place> {
+pub fn answered_places(known: Knowledge) -> List<Place> {
   places(known.lines.size).filter(place => not answers_at(known, place).is_empty())
 }
 

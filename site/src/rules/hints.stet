@@ -1,7 +1,8 @@
 // A hint either points out wrong ink, or reasons its way to the next mark.
 import ./bowling { Game }
 import ./chains {
-  Answer, Chain, Place, after_learning, answers_at, find_chain, narrowed_places, reads,
+  Answer, Chain, Place, after_learning, answered_places, answers_at, find_chain, narrowed_places,
+  reads,
 }
 import ./knowledge { Clue, Knowledge }
 import ./puzzle { Puzzle }
@@ -33,10 +34,14 @@ pub fn find_hint(puzzle: Puzzle, reading: Sheet, near: Box, most_ways: Int) -> H
 
   start = Knowledge(reading)
   chain = try find_chain(start, near, most_ways)
+  end = after_learning(start, chain.clues, most_ways)
+
+  // A sum often settles the frames beside its target too, and shouldn't have to be done again.
+  settled: List<Place> = if chain.clues.is_empty() { [chain.target] } else { answered_places(end) }
   :deduction(Deduction {
     target: chain.target,
-    steps: steps_of(chain, start, most_ways),
-    answers: answers_at(after_learning(start, chain.clues, most_ways), chain.target),
+    steps: steps_of(chain, start, settled, most_ways),
+    answers: settled.flat_map(place => answers_at(end, place)),
   })
 }
 
@@ -44,13 +49,12 @@ fn is_wrong(puzzle: Puzzle, reading: Sheet, box: Box) -> Bool {
   reading.mark(box) is some(mark) and mark != puzzle.answer(box)
 }
 
-fn steps_of(chain: Chain, start: Knowledge, most_ways: Int) -> List<Step> {
+fn steps_of(chain: Chain, start: Knowledge, settled: [Place], most_ways: Int) -> List<Step> {
   var steps = List<Step>(), known = copy start
   for i, clue in chain.clues {
     after = after_learning(known, [clue], most_ways)
-    findings = narrowed_places(known, after).filter(
-      place => place == chain.target or chain.clues[i + 1..].any(later => reads(later, place))
-    )
+    findings = narrowed_places(known, after)
+      .filter(place => settled.has(place) or chain.clues[i + 1..].any(later => reads(later, place)))
     steps.push(Step { clue, before: known, after, findings })
     known = after
   }

@@ -4,7 +4,6 @@ import ./notes { Notes }
 import ./samples { solved_notes }
 
 const corner = Box { bowler: 0, frame: 0, ball: 0 }
-const flood = deal(SheetId { level: :flood, number: 3 }).puzzle
 
 // Solves a sheet by hints alone, and returns how many steps each had.
 fn follow_hints(level: Level, number: Int) -> List<Int> {
@@ -28,6 +27,7 @@ test "hints alone solve a sheet, in chains that are short enough to follow" {
 }
 
 test "hints go on from whichever right marks the player has found" (seed: Int) {
+  flood = deal(SheetId { level: :flood, number: 1 + seed.floor_mod(999_999) }).puzzle
   var rng = random.new(seed)
   var notes = Notes {}
   for box in flood.sheet.boxes() {

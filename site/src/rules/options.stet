@@ -14,6 +14,10 @@ fn LegalFrames.new() -> LegalFrames {
 
 const legal = LegalFrames()
 
+pub fn legal_at(at: FrameIndex) -> [Frame] {
+  if at == last_frame { legal.last } else { legal.early }
+}
+
 pub data Options { frames: List<List<Frame>> } where frames.size == frame_count
 
 pub spec fn Options.allow(self, game: Game) -> Bool {
@@ -25,8 +29,7 @@ fn frames_matching(cell: Cell, at: FrameIndex) -> List<Frame> {
     result.has(frame) == (frame.is_legal(at) and cell.matches(frame, at))
   }
 
-  if at == last_frame { return legal.last.filter(frame => cell.matches(frame, at)) }
-  legal.early.filter(frame => cell.matches(frame, at))
+  legal_at(at).filter(frame => cell.matches(frame, at))
 }
 
 // What the marks on a line leave open, before any sum is done.

@@ -1,0 +1,84 @@
+import ../rules/deal { Level, SheetId, deal }
+import ../rules/hints { find_hint }
+import ../rules/knowledge { Clue, Knowledge }
+import ../rules/chains { after_learning, narrowed_places }
+import ../rules/notes { Notes }
+import ../rules/samples { line }
+import ../rules/sheet { Box, Sheet }
+
+fn text_of(explanation: Explanation) -> Text {
+  sums = explanation.sums.map(terms => terms.map(term => "[{term.figure}]").join(" + "))
+  parts = [explanation.evidence]
+    + explanation.premises
+    + [explanation.reasoning]
+    + sums
+    + ["So"]
+    + explanation.conclusions
+  parts.join(" ")
+}
+
+// Every step of every hint that it takes to solve a sheet.
+fn explanations(level: Level, number: Int) -> List<Explanation> {
+  dealt = deal(SheetId { level, number })
+  near = Box { bowler: 0, frame: 0, ball: 0 }
+  var notes = Notes {}, all = List<Explanation>()
+  while find_hint(dealt.puzzle, notes.laid_over(dealt.puzzle.sheet), near, level.most_ways)
+      is some(:deduction(deduction)) {
+    all.append(deduction.steps.map(step => explain(step, dealt.names)))
+    for answer in deduction.answers { notes.write(answer.box, answer.mark) }
+  }
+
+  all
+}
+
+// Explains one clue on a sheet where the machine counted `count` pins in every frame.
+fn explained(lines: [Str], count: Int, clue: Clue) -> Text {
+  before = Knowledge(Sheet { lines: lines.map(text => line(text)), counts: List.filled(10, count) })
+  after = after_learning(before, [clue], 4)
+  step = Step { clue, before, after, findings: narrowed_places(before, after) }
+  names: List<Text> = ["Ada", "Bud", "Cleo"]
+  text_of(explain(step, names[..lines.size]))
+}
+
+test "a spare's bonus tells the next roll, and a frame that doesn't matter isn't mentioned" {
+  expect explained(["9-=9 6?=26 ?? 3?"], 0, :totals(0, Span { from: 1, end: 2 }))
+    == "Ada's frame 2 scored 26 − 9 = 17. Ada's frame 2 starts with 6. "
+      + "There is just one way to make 17: [10 + 7] "
+      + "So Ada's frame 2 is 6 then a spare. Ada's frame 3 starts with 7."
+}
+
+test "a later frame explains an earlier one" {
+  expect explained(["??=17 3?"], 0, :totals(0, Span { from: 0, end: 1 }))
+    == "Ada's frame 1 scored 17. Ada's frame 2 starts with 3. "
+      + "There is just one way to make 17: [10 + 7] "
+      + "So Ada's frame 1 is a strike. Ada's frame 2 is 3 then 4."
+}
+
+test "a double is shown roll by roll" {
+  expect explained(["??=24"], 0, :totals(0, Span { from: 0, end: 1 })).ends_with(
+    "[10 + 10 + 4] So Ada's frame 1 is a strike. Ada's frame 2 is a strike. Ada's frame 3 starts with 4."
+  )
+}
+
+test "the machine's count gives an exact share, a floor or a ceiling" {
+  expect explained(["X", "6?", "34"], 25, :count(1, 0))
+    == "The machine counted 25 pins in frame 1. Bud's frame 1 starts with 6. "
+      + "Bud knocked down the rest, 25 − 17 = 8: [10] + [?] + [7] So Bud's frame 1 is 6 then 2."
+  expect explained(["??", "6?"], 20, :count(1, 0))
+    .contains("at least 20 − 10 = 10: [0 to 10] + [?]")
+  expect explained(["8?", "6?"], 14, :count(1, 0)).contains("at most 14 − 8 = 6: [8 to 10] + [?]")
+  expect explained(["8?", "??"], 14, :count(1, 0))
+    .contains("at least 14 − 10 = 4 and at most 14 − 8 = 6")
+}
+
+test "every sum that a hint prints comes to its total" {
+  for explanation in explanations(each(Level.splash, Level.spill, Level.flood), each(1..=4)) {
+    expect not explanation.sums.is_empty()
+    expect explanation.conclusions.all(sentence => not sentence.ends_with(" ."))
+    if explanation.evidence.starts_with("The machine") { continue }
+    for terms in explanation.sums {
+      numbers = terms.flat_map(term => term.figure.words().list().filter_map(word => word.to_int()))
+      expect numbers.sum() == explanation.total
+    }
+  }
+}
