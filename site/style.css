@@ -26,7 +26,17 @@ body { background: none }
   background: none;
 }
 
-main { display: grid; gap: 1.25rem }
+main { display: grid; grid-template-columns: minmax(0, 1fr); gap: 1.1rem 1.25rem }
+
+/* On a wide screen the hint has a column of its own, so that it never covers the sheet. */
+@media (min-width: 1100px) {
+  main { grid-template-columns: minmax(0, 1fr) 22rem; grid-template-rows: auto auto 1fr; align-items: start }
+  aside { grid-area: 1 / 2 / 4 }
+}
+
+@media (max-width: 1099px) {
+  main:not(.hinting) aside { order: 1 }
+}
 
 /* A slip of paper beside the sheet. */
 .slip {
@@ -44,5 +54,12 @@ main { display: grid; gap: 1.25rem }
 .slip p { margin: 0 }
 
 @media (max-width: 700px) {
-  .table { padding: 0 0.4rem }
+  :root { scroll-padding-block: 6rem 50dvh }
+  .table { padding: 0 0.4rem 1rem }
+
+  /* The keypad stays under the thumb, and gives up its place to a hint. */
+  .dock, .hinting aside { position: sticky; bottom: 0; z-index: 1; margin-inline: -0.4rem; padding: 0.5rem; background: var(--table) }
+  .hinting .dock { display: none }
+  .hinting aside > * { max-height: 48dvh }
+  .toasts { --toasts-inset: 0.5rem 0.5rem auto auto }
 }

@@ -1,17 +1,23 @@
 import widgets/toasts
 import widgets/tooltips
+import ./coach
 import ./commands
+import ./views/hint_slip { HintSlip }
 import ./views/keypad { Keypad }
 import ./views/masthead { Masthead }
 import ./views/paper { Paper }
 import ./views/sums { Sums }
+import ./views/welcome { Welcome }
 
 view Page() {
   <div class="table light" on.keydown={commands.press(event)}>
     <Masthead/>
-    <main>
+    <main class.hinting={coach.hint is not none}>
       <Paper/>
       <div class="dock"><Keypad/></div>
+      <aside>
+        if coach.hint is some(hint) { <HintSlip hint={hint}/> } else { <Welcome/> }
+      </aside>
       <Sums/>
     </main>
     <toasts.ToastList/>

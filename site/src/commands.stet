@@ -1,11 +1,20 @@
 // What the keys do.
 import widgets/shortcuts { Command }
+import ./coach
 import ./pen
 import ./play
 import ./rules/marks { Mark }
 import ./views/layout { Direction }
 
-pub type Action = enter(Mark) | move(Direction) | rub_out | toggle_pencil | undo | redo
+pub type Action =
+  | enter(Mark)
+  | move(Direction)
+  | rub_out
+  | toggle_pencil
+  | hint
+  | close_hint
+  | undo
+  | redo
 
 // These are the ones that the help lists.
 pub const listed: List<Command<Action>> = [
@@ -13,6 +22,8 @@ pub const listed: List<Command<Action>> = [
   Command { id: :enter(:spare), label: "Spare", keys: "/" },
   Command { id: :toggle_pencil, label: "Pencil or ink", keys: "p" },
   Command { id: :rub_out, label: "Rub out", keys: "backspace" },
+  Command { id: :hint, label: "Hint, or more of it", keys: "h" },
+  Command { id: :close_hint, label: "Close the hint", keys: "escape" },
   Command { id: :undo, label: "Undo", keys: "mod+z" },
   Command { id: :redo, label: "Redo", keys: "mod+shift+z" },
 ]
@@ -46,6 +57,8 @@ pub fn press(key: KeyEvent) {
     :move(direction) => pen.move(direction)
     :rub_out => pen.rub_out()
     :toggle_pencil => pen.toggle_pencil()
+    :hint => coach.go_on()
+    :close_hint => coach.close()
     :undo => play.undo()
     :redo => play.redo()
   }

@@ -9,7 +9,7 @@ import ./rules/notes { Notes }
 import ./shelf
 import ./views/layout { Layout }
 
-data Work { notes: Notes = Notes {} }
+data Work { notes: Notes = Notes {}, hints: Size = 0 }
 Work is Json
 
 // The work on each sheet, by the sheet's name.
@@ -34,6 +34,10 @@ pub live reading = @notes.laid_over(@sheet)
 pub live at_a_glance = Knowledge(@reading)
 pub live audit = Audit.of(@at_a_glance)
 
+pub live is_solved = @dealt.puzzle.is_solved_by(@reading)
+pub live frames_left = @reading.lines.sum(line => line.cells.count(cell => cell.marks.has(none)))
+pub live hints_taken = @work.hints
+
 pub live can_undo = @history.can_undo()
 pub live can_redo = @history.can_redo()
 
@@ -46,6 +50,11 @@ task keep_history_to_one_sheet {
 fn save(notes: Notes) {
   name = shelf.id.text()
   @saved.change(it => it.sheets.get_or_insert(name, Work {}).notes = notes)
+}
+
+pub fn count_hint() {
+  name = shelf.id.text()
+  @saved.change(it => it.sheets.get_or_insert(name, Work {}).hints += 1)
 }
 
 pub fn change(make_change: fn(edit Notes)) {

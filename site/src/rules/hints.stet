@@ -12,7 +12,8 @@ import ./sheet { Box, Sheet }
 // that the rest of the hint relies on.
 pub data Step { clue: Clue, before: Knowledge, after: Knowledge, findings: List<Place> }
 
-pub data Deduction { target: Place, steps: List<Step>, answers: List<Answer> }
+// `subject` is the box that the hint sets out to fill. It's one of the `answers`.
+pub data Deduction { subject: Box, steps: List<Step>, answers: List<Answer> }
 
 pub type Hint = mistake(Box) | deduction(Deduction)
 
@@ -39,7 +40,7 @@ pub fn find_hint(puzzle: Puzzle, reading: Sheet, near: Box, most_ways: Int) -> H
   // A sum often settles the frames beside its target too, and shouldn't have to be done again.
   settled: List<Place> = if chain.clues.is_empty() { [chain.target] } else { answered_places(end) }
   :deduction(Deduction {
-    target: chain.target,
+    subject: answers_at(end, chain.target)[0].box,
     steps: steps_of(chain, start, settled, most_ways),
     answers: settled.flat_map(place => answers_at(end, place)),
   })

@@ -13,6 +13,7 @@ button:focus-visible { outline: 3px solid var(--gold); outline-offset: 1px }
 .penciling .penciled { background: var(--gold) }
 
 .tools button { flex: 1 1 auto; padding-inline: 0.85rem; background: var(--raised); color: var(--paper) }
+.tools .ask { background: var(--red) }
 .tools [aria-pressed="true"] { background: var(--gold); color: var(--old-ink) }
 
 @media (max-width: 700px) {

@@ -1,5 +1,6 @@
 // The marks to write, and the tools to write them with.
 import icons { Icon }
+import ../coach
 import ../pen
 import ../play
 import ../rules/marks { Mark }
@@ -36,6 +37,13 @@ pub view Keypad() {
       </button>
       <button aria-label="Redo" data-tip="Redo" disabled={not play.can_redo} on.click={play.redo()}>
         <Icon name={icons.redo_2}/>
+      </button>
+      <button
+        class="ask"
+        disabled={play.is_solved or coach.hint is not none}
+        on.click={coach.go_on()}
+      >
+        <Icon name={icons.lightbulb}/>"Hint"
       </button>
     </div>
   </section>

@@ -1,34 +1,54 @@
 // Points out on the sheet what a sum is made of, with an arrow to each bonus roll.
+import ../coach
 import ../pen
 import ../play
 import ../rules/bowling { FrameIndex }
-import ../rules/sheet { Box }
+import ../rules/hints { Step }
+import ../rules/knowledge { Clue }
+import ../rules/options { Options }
+import ../rules/sheet { Box, Sheet }
 import ../rules/spans { Span, span_holding }
 import ../rules/tally { Tally }
 import ./layout { Rect }
 import ./shapes { Area }
 
+// The sums in view are those of the hint's step, or else those of the selected frame.
+live clues: List<Clue> = match coach.hint {
+  some(:deduction(deduction)) if not deduction.steps.is_empty() => [
+    deduction.steps[max(coach.stage - 1, 0)].clue,
+  ]
+  else => clues_for(pen.selected, play.sheet)
+}
+
+fn clues_for(box: Box, sheet: Sheet) -> List<Clue> {
+  var found: List<Clue> = [:count(box.bowler, box.frame)]
+  if span_holding(sheet.lines[box.bowler], box.frame) is some(span) {
+    found.push(:totals(box.bowler, span))
+  }
+
+  found
+}
+
 // This goes under the writing.
 pub view Highlights() {
-  live box = pen.selected
-
   <g class="highlights">
-    if span_holding(play.sheet.lines[@box.bowler], @box.frame) is some(span) {
-      <SpanEnds bowler={@box.bowler} span={span}/>
+    for i, clue in @clues key i {
+      match clue {
+        :totals(bowler, span) => <SpanEnds bowler={bowler} span={span}/>
+        :count(_, frame) => <Area data-count={frame} of={play.layout.count(frame)}/>
+      }
     }
-    <Area of={play.layout.count(@box.frame)}/>
   </g>
 }
 
 view SpanEnds(bowler: Size, span: Span) {
-  if span.from > 0 { <Area of={play.layout.total(bowler, span.from - 1)}/> }
-  <Area of={play.layout.total(bowler, span.end - 1)}/>
+  for end in [span.from, span.end] if end > 0 {
+    <Area data-total="{bowler}-{end - 1}" of={play.layout.total(bowler, end - 1)}/>
+  }
 }
 
 // This goes over it.
 pub view Arrows() {
-  live box = pen.selected
-
   <g class="arrows">
     <marker
       id="arrowhead"
@@ -41,19 +61,44 @@ pub view Arrows() {
     >
       <path d="M0 0L8 4L0 8Z"/>
     </marker>
-    <BonusArrows
-      bowler={@box.bowler}
-      at={@box.frame}
-      tally={Tally.of(play.at_a_glance.lines[@box.bowler], @box.frame)}
-    />
+    if coach.step is some(step) {
+      <StepMarks step={step}/>
+    } else {
+      box = pen.selected
+      <BonusArrows bowler={box.bowler} at={box.frame} options={play.at_a_glance.lines[box.bowler]}/>
+    }
   </g>
 }
 
-view BonusArrows(bowler: Size, at: FrameIndex, tally: Tally) {
-  live earner =
-    play.layout.box(Box { bowler, frame: at, ball: if tally.kind == :spare { 1 } else { 0 } })
+// Rings the frames that a hint's sum is about, and draws the bonuses that it finds.
+view StepMarks(step: Step) {
+  live layout = play.layout
 
-  for roll in tally.bonus key roll {
+  match step.clue {
+    :totals(bowler, span) => {
+      <Area
+        class="ring"
+        rx="8"
+        of={@layout.cell(bowler, span.from).joined(@layout.cell(bowler, span.end - 1))}
+      />
+      for at in span.from..span.end {
+        <BonusArrows bowler={bowler} at={at} options={step.after.lines[bowler]}/>
+      }
+    }
+    :count(_, frame) => <Area
+      class="ring"
+      rx="8"
+      of={@layout.cell(0, frame).joined(@layout.count(frame))}
+    />
+  }
+}
+
+view BonusArrows(bowler: Size, at: FrameIndex, options: Options) {
+  live tally = Tally.of(options, at)
+  live earner =
+    play.layout.box(Box { bowler, frame: at, ball: if @tally.kind == :spare { 1 } else { 0 } })
+
+  for roll in @tally.bonus key roll {
     <path
       class="bonus"
       data-to="{bowler}-{roll.frame}-{roll.ball}"
@@ -67,7 +112,7 @@ view BonusArrows(bowler: Size, at: FrameIndex, tally: Tally) {
 fn curve(from: Rect, to: Rect) -> Text {
   if from.y == to.y {
     (x, end_x, y) = (from.center_x() + 6.0, to.center_x() - 4.0, from.y + 8.0)
-    return "M{x} {y}Q{(x + end_x) / 2.0} {y - 18.0 - (end_x - x) * 0.12} {end_x} {y}"
+    return "M{x} {y}Q{(x + end_x) / 2.0} {y - 14.0 - (end_x - x) * 0.05} {end_x} {y}"
   }
 
   (x, y) = (from.center_x() + 14.0, from.bottom() - 8.0)

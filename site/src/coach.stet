@@ -1,0 +1,83 @@
+// The hint that's open, and how far it has been unfolded.
+import ./pen
+import ./play
+import ./rules/hints { Hint, Step, find_hint }
+import ./rules/sheet { Box, Sheet }
+import ./shelf
+
+// `reading` is the sheet that the hint is about. At `stage` 0, it only says where to look.
+data Asked { hint: Hint, reading: Sheet, stage: Size = 0 }
+
+var asked: Asked? = none
+
+// New ink or another sheet makes a hint out of date, though pencil marks don't.
+pub live hint: Hint? = if @asked is some(open) and open.reading == play.reading {
+  open.hint
+} else {
+  none
+}
+
+pub live stage = @asked?.stage else 0
+
+pub live step: Step? = if @hint is some(:deduction(deduction)) {
+  deduction.steps.get(@stage - 1)
+} else {
+  none
+}
+
+// A deduction with no steps still has one stage, which gives its answer.
+pub live last_stage = if @hint is some(:deduction(deduction)) {
+  max(deduction.steps.size, 1)
+} else {
+  0
+}
+
+task forget_old_hint {
+  restart on @hint is none
+
+  if @hint is none { @asked = none }
+}
+
+// Opens a hint, or unfolds the open one a little more, or at its end does what it says.
+pub fn go_on() {
+  open = @hint else return ask()
+  if @stage < @last_stage { return turn_to(@stage + 1) }
+  match open {
+    :mistake(box) => play.change(notes => notes.rub_out(box))
+    :deduction(deduction) => play.change(notes => {
+      for answer in deduction.answers { notes.write(answer.box, answer.mark) }
+    })
+  }
+
+  close()
+}
+
+pub fn go_back() {
+  if @stage > 0 { turn_to(@stage - 1) }
+}
+
+pub fn close() {
+  @asked = none
+  Window.focus(pen.id_of(pen.selected))
+}
+
+fn turn_to(next: Size) {
+  if edit @asked is some(open) { open.stage = next }
+}
+
+fn ask() {
+  found =
+    find_hint(play.dealt.puzzle, play.reading, pen.selected, shelf.id.level.most_ways) else return
+  box = subject_of(found)
+  @asked = Asked { hint: found, reading: play.reading }
+  play.count_hint()
+  pen.select(box)
+  Window.scroll_into_view(pen.id_of(box))
+}
+
+fn subject_of(found: Hint) -> Box {
+  match found {
+    :mistake(box) => box
+    :deduction(deduction) => deduction.subject
+  }
+}

@@ -1,0 +1,73 @@
+import test_tabs { BrowserTab, css, open_tab }
+import ./reading { arrows, box, drawn_line, penciled, selected, write }
+
+with test_tabs
+
+fn hint_words(tab: BrowserTab) -> List<Text> { tab.texts(css(".hint p, .hint .sum, .hint li")) }
+
+test "a hint says where to look, then unfolds the bonus, and only then writes" {
+  tab = open_tab("/")
+  tab.click(box(1, 1, 0))
+  tab.click("Hint")
+  expect hint_words(tab)
+    == ["You can work out a roll in Ned's frame 2.", "Look at what Ned scored in frame 1."]
+  tab.click("Show me how")
+  expect hint_words(tab) == [
+    "Ned's frame 1 scored 20.",
+    "Ned's frame 1 starts with 6.",
+    "There is just one way to make 20:",
+    "Frame 1 10 + 10 spare = 20",
+    "A spare earns 10 plus the next roll.",
+    "So Ned's frame 1 is 6 then a spare. Ned's frame 2 is a strike.",
+    "Ned, frame 1, second roll: a spare",
+    "Ned, frame 2, first roll: a strike",
+  ]
+  expect arrows(tab) == ["1-1-0"] and drawn_line(tab, 1).starts_with("6?=20 ??=50")
+  tab.click("Write it in")
+  expect drawn_line(tab, 1).starts_with("6/=20 X=50 ??") and hint_words(tab) == []
+  tab.click("Undo")
+  expect drawn_line(tab, 1).starts_with("6?=20 ??=50") and hint_words(tab) == []
+}
+
+test "wrong ink is pointed out before anything is deduced from it" {
+  tab = open_tab("/")
+  write(tab, 0, 7, 0, "5")
+  tab.click(box(1, 0, 1))
+  tab.press("h")
+  expect tab.is_visible("The ink in Lou, frame 8, first roll is wrong.")
+    and selected(tab) == "box-0-7-0"
+  tab.click("Rub it out")
+  expect drawn_line(tab, 0).contains("??=114")
+}
+
+test "a hint stays open for pencil marks, and goes with new ink, Escape or another sheet" {
+  tab = open_tab("/")
+  for key in ["h", "p", "2"] { tab.press(key) }
+  expect penciled(tab, 0, 0, 1) == "2" and tab.is_visible("Show me how")
+  for key in ["p", "0"] { tab.press(key) }
+  expect hint_words(tab) == []
+  for key in ["h", "escape"] { tab.press(key) }
+  expect hint_words(tab) == []
+  tab.click("Flood")
+  tab.click(box(3, 9, 0))
+  for key in ["h", "h"] { tab.press(key) }
+  expect hint_words(tab) != []
+  tab.click("Splash")
+  expect hint_words(tab) == []
+}
+
+test "a longer hint can be stepped through both ways" {
+  tab = open_tab("/?sheet=splash-3")
+  for _ in 0..100 {
+    if tab.has_text(css("aside"), "It takes 2 steps.") { break }
+    tab.press("h")
+  }
+
+  tab.click("Show me how")
+  first_step = hint_words(tab)
+  expect tab.is_visible("Hint, step 1 of 2") and tab.count(css(".answers")) == 0
+  tab.click("Next step")
+  expect tab.is_visible("Hint, step 2 of 2") and tab.count(css(".answers")) == 1
+  tab.click("Back")
+  expect hint_words(tab) == first_step
+}

@@ -1,0 +1,95 @@
+// Shows a hint: first where to look, then each sum in turn, and then what to write.
+import icons { Icon }
+import ../coach
+import ../play
+import ../rules/hints { Deduction, Hint, Step }
+import ../rules/knowledge { Clue }
+import ./explain { explain }
+import ./phrases { mark_words }
+import ./sum_line { SumLine }
+import ./words { box_name, frames_name }
+
+pub view HintSlip(hint: Hint) {
+  <section class="slip hint" aria-label="Hint">
+    <header>
+      <h2>
+        "Hint"
+        if coach.last_stage > 1 and coach.stage > 0 { ", step {coach.stage} of {coach.last_stage}" }
+      </h2>
+      <button class="ghost icon small" aria-label="Close the hint" on.click={coach.close()}>
+        <Icon name={icons.x}/>
+      </button>
+    </header>
+    <div class="words" aria-live="polite" key={coach.stage}>
+      match hint {
+        :mistake(box) => {
+          <p class="lead">"Something went astray."</p>
+          <p>"The ink in {box_name(box, play.dealt.names)} is wrong."</p>
+        }
+        :deduction(deduction) => <Reasoning deduction={deduction}/>
+      }
+    </div>
+    <footer>
+      if coach.stage > 0 { <button on.click={coach.go_back()}>"Back"</button> }
+      <button class="primary" autofocus on.click={coach.go_on()}>
+        {next_label(hint, coach.stage, coach.last_stage)}
+      </button>
+    </footer>
+  </section>
+}
+
+fn next_label(hint: Hint, stage: Int, last_stage: Int) -> Str {
+  if hint is :mistake(_) { return "Rub it out" }
+  if stage == last_stage { return "Write it in" }
+  if stage == 0 { "Show me how" } else { "Next step" }
+}
+
+view Reasoning(deduction: Deduction) {
+  if coach.stage == 0 {
+    <Nudge deduction={deduction}/>
+  } else if coach.step is some(step) {
+    <StepWorking step={step}/>
+  } else {
+    <p>"Only one frame can be bowled with the marks that are there."</p>
+  }
+  if coach.stage == coach.last_stage {
+    <ul class="answers">
+      for answer in deduction.answers key answer.box {
+        <li>"{box_name(answer.box, play.dealt.names)}: " <b>{mark_words(answer.mark)}</b></li>
+      }
+    </ul>
+  }
+}
+
+view Nudge(deduction: Deduction) {
+  live box = deduction.subject
+
+  <p class="lead">
+    "You can work out a roll in {play.dealt.names[@box.bowler]}'s frame {@box.frame + 1}."
+  </p>
+  match deduction.steps {
+    [] => <p>"Its own marks are enough."</p>
+    [only] => <p>"Look at {clue_name(only.clue, play.dealt.names)}."</p>
+    [first, ..] => <p>
+      "It takes {deduction.steps.size} steps. Start with {clue_name(first.clue, play.dealt.names)}."
+    </p>
+  }
+}
+
+fn clue_name(clue: Clue, names: [Text]) -> Text {
+  match clue {
+    :totals(bowler, span) => "what {names[bowler]} scored in {frames_name(span, "frame")}"
+    :count(_, frame) => "the machine's count for frame {frame + 1}"
+  }
+}
+
+view StepWorking(step: Step) {
+  live working = explain(step, play.dealt.names)
+
+  <p class="lead">{@working.evidence}</p>
+  if not @working.premises.is_empty() { <p class="premises">{@working.premises.join(" ")}</p> }
+  <p>{@working.reasoning}</p>
+  for i, terms in @working.sums key i { <SumLine terms={terms} total={@working.total}/> }
+  if not @working.rules.is_empty() { <p class="rules">{@working.rules}</p> }
+  <p class="conclusions">"So {@working.conclusions.join(" ")}"</p>
+}
