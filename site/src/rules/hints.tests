@@ -26,22 +26,21 @@ test "hints alone solve a sheet, in chains that are short enough to follow" {
   expect lengths.all(length => length <= 10)
 }
 
-test "hints go on from whichever right marks the player has found" (seed: Int) {
-  flood = deal(SheetId { level: :flood, number: 1 + seed.floor_mod(999_999) }).puzzle
-  var rng = random.new(seed)
-  var notes = Notes {}
-  for box in flood.sheet.boxes() {
-    if rng.chance(0.4) and flood.answer(box) != :unused { notes.write(box, flood.answer(box)) }
-  }
+test "hints go on from whichever right marks the player has found" {
+  number = each(1..=8)
+  puzzle = deal(SheetId { level: :flood, number }).puzzle
+  var rng = random.new(number)
+  for _ in 0..25 {
+    var notes = Notes {}
+    for box in puzzle.sheet.boxes() {
+      if rng.chance(0.4) and puzzle.answer(box) != :unused { notes.write(box, puzzle.answer(box)) }
+    }
 
-  some(:deduction(deduction)) = find_hint(
-    flood,
-    notes.laid_over(flood.sheet),
-    corner,
-    Level.flood.most_ways,
-  ) else panic("there's no deduction")
-  expect not deduction.answers.is_empty()
-  expect deduction.answers.all(answer => answer.mark == flood.answer(answer.box))
+    hint = find_hint(puzzle, notes.laid_over(puzzle.sheet), corner, Level.flood.most_ways)
+    some(:deduction(deduction)) = hint else panic("there's no deduction")
+    expect deduction.answers.any(answer => answer.box == deduction.subject)
+    expect deduction.answers.all(answer => answer.mark == puzzle.answer(answer.box))
+  }
 }
 
 test "a wrong strike is blamed, and not the box that it closes" {
