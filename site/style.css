@@ -36,6 +36,7 @@ main { display: grid; grid-template-columns: minmax(0, 1fr); gap: 1.1rem 1.25rem
 
 @media (max-width: 1099px) {
   main:not(.hinting) aside { order: 1 }
+  main.solved aside { order: -1 }
 }
 
 /* A slip of paper beside the sheet. */
@@ -59,6 +60,7 @@ main { display: grid; grid-template-columns: minmax(0, 1fr); gap: 1.1rem 1.25rem
 
   /* The keypad stays under the thumb, and gives up its place to a hint. */
   .dock, .hinting aside { position: sticky; bottom: 0; z-index: 1; margin-inline: -0.4rem; padding: 0.5rem; background: var(--table) }
+  .solved .dock { position: static }
   .hinting .dock { display: none }
   .hinting aside > * { max-height: 48dvh }
   .toasts { --toasts-inset: 0.5rem 0.5rem auto auto }

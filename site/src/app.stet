@@ -2,6 +2,8 @@ import widgets/toasts
 import widgets/tooltips
 import ./coach
 import ./commands
+import ./play
+import ./views/finish { Finish }
 import ./views/hint_slip { HintSlip }
 import ./views/keypad { Keypad }
 import ./views/masthead { Masthead }
@@ -12,11 +14,17 @@ import ./views/welcome { Welcome }
 view Page() {
   <div class="table light" on.keydown={commands.press(event)}>
     <Masthead/>
-    <main class.hinting={coach.hint is not none}>
+    <main class.hinting={coach.hint is not none} class.solved={play.is_solved}>
       <Paper/>
       <div class="dock"><Keypad/></div>
       <aside>
-        if coach.hint is some(hint) { <HintSlip hint={hint}/> } else { <Welcome/> }
+        if play.is_solved {
+          <Finish/>
+        } else if coach.hint is some(hint) {
+          <HintSlip hint={hint}/>
+        } else {
+          <Welcome/>
+        }
       </aside>
       <Sums/>
     </main>

@@ -17,3 +17,15 @@
 
 .cursor { fill: none; stroke: var(--ink); stroke-width: 4.5; pointer-events: none }
 .cursor.penciling { stroke: #37393f; stroke-dasharray: 7 4 }
+
+.stamp { opacity: 0.85 }
+.stamp rect { fill: none; stroke: var(--red); stroke-width: 4 }
+.stamp text { fill: var(--red); font: 800 25px var(--font-sans); letter-spacing: 0.08em }
+
+@media (prefers-reduced-motion: no-preference) {
+  .stamp { animation: stamp 0.35s ease-in }
+}
+
+@keyframes stamp {
+  from { opacity: 0; scale: 2.5 }
+}

@@ -51,6 +51,7 @@ pub view Paper() {
       <Counts/>
       <Area class="cursor" class.penciling={pen.is_pencil} of={@layout.box(pen.selected)} rx="5"/>
       <Arrows/>
+      if play.is_solved { <Stamp/> }
     </svg>
   </div>
 }
@@ -62,6 +63,15 @@ view Title() {
     "STARLITE LANES ✦ {shelf.id.level.label.upper_ascii()} No. {shelf.id.number}"
   </text>
   <text class="team" x={@left} y="66">{play.dealt.team_name}</text>
+}
+
+view Stamp() {
+  <g transform="translate({play.layout.width() - if play.layout.is_tall { 130.0 } else { 140.0 }} 42) rotate(-7)">
+    <g class="stamp">
+      <rect x="-102" y="-23" width="204" height="46" rx="7"/>
+      <text text-anchor="middle" dy="0.36em">"RECOVERED"</text>
+    </g>
+  </g>
 }
 
 view Form() {

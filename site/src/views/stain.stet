@@ -20,7 +20,7 @@ pub view Stain(layout: Layout, soaked: [Rect], wet: [Rect]) {
       <Blobs spots={wet} spread={2.0}/>
       if not wet.is_empty() { <Splash x={cup_x(layout)}/> }
     </g>
-    <Cup x={cup_x(layout)}/>
+    if not wet.is_empty() { <Cup x={cup_x(layout)}/> }
   </svg>
 }
 

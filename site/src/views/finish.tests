@@ -1,0 +1,57 @@
+import test_tabs { BrowserTab, css, open_tab }
+import ../reading { drawn_line, ids, write }
+
+with test_tabs
+
+const answers: List<Text> = ["7- 3/ x 81 x 9- 3/ 3/ 8/ 9/7", "6/ x x x -4 7- 61 8/ 1/ 9/7"]
+
+// Types both games into the first sheet, over the dry boxes too.
+fn fill_in(tab: BrowserTab) {
+  for bowler, line in answers {
+    for frame, word in line.words().list() {
+      for ball in 0..word.size { write(tab, bowler, frame, ball, word[ball..ball + 1]) }
+    }
+  }
+}
+
+test "the last right mark finishes the sheet, and the results are the games'" {
+  tab = open_tab("/")
+  expect tab.texts(css("#progress")) == ["19 frames to go."]
+  fill_in(tab)
+  expect drawn_line(tab, 1) == "6/=20 X=50 X=70 X=84 -4=88 7-=95 61=102 8/=113 1/=132 9/7=149"
+  expect tab.texts(css("#summary")) == ["Bowl Weevils scored 299. You didn't take a single hint."]
+  expect tab.texts(css(".finish li"))
+    == ["Lou 2 strikes, 5 spares 150", "Ned 3 strikes, 4 spares 149"]
+  expect tab.is_visible("RECOVERED") and tab.is_disabled("Hint")
+  tab.click("Spill another")
+  expect tab.address() == "/?sheet=splash-2" and not tab.is_visible("RECOVERED")
+}
+
+test "a full sheet with one wrong mark isn't finished, and says where to look" {
+  tab = open_tab("/")
+  fill_in(tab)
+  write(tab, 1, 9, 2, "6")
+  expect tab.texts(css("#progress")) == ["Every frame is filled in. What's in red doesn't add up."]
+  expect ids(tab, ".wrong") == ["count-9"] and not tab.is_visible("RECOVERED")
+  for key in ["h", "h", "7"] { tab.press(key) }
+  tab.reload()
+  expect tab.texts(css("#summary")) == ["Bowl Weevils scored 299. You took 1 hint."]
+}
+
+test "hints alone finish the hardest level, and the best score is listed first" {
+  set_time_limit(120s)
+  tab = open_tab("/?sheet=flood-4")
+  for _ in 0..250 {
+    if tab.count(css(".finish")) == 1 { break }
+    tab.press("h")
+  }
+
+  expect tab.texts(css(".finish li b"))[..3] == ["177", "149", "127"]
+  expect tab.count(css(".count.right")) == 10 and tab.count(css(".wrong")) == 0
+}
+
+test "random clicks and keys don't break the page" {
+  set_time_limit(180s)
+  tab = open_tab("/")
+  tab.run_random_steps(120)
+}
