@@ -2,7 +2,7 @@
 .worked-out { stroke: var(--ink); opacity: 0.75 }
 .total.wrong { stroke: var(--red) }
 
-.tape { fill: #fff; filter: drop-shadow(0 1px 1.5px rgb(60 40 0 / 0.45)) }
+.tape { fill: #fff; stroke: #cfc5a8 }
 .tape-label { fill: #55606a; font: 700 14px var(--font-mono) }
 .count { fill: #2c3440; font: 700 24px var(--font-mono) }
 .count.wrong { fill: var(--red) }

@@ -1,5 +1,5 @@
-/* Each has a layer of its own, so that moving about the sheet doesn't run the filter again. */
-.layer {
+/* It has a layer of its own, so that moving about the sheet doesn't paint it again. */
+svg {
   position: absolute;
   inset: 0;
   width: 100%;
@@ -9,7 +9,7 @@
   will-change: transform;
 }
 
-.dried { opacity: 0.26 }
-.cup { filter: drop-shadow(2px 5px 3px rgb(40 20 0 / 0.4)) }
+.dried { fill: #b9772c; fill-opacity: 0.13; stroke: #8a4d14; stroke-opacity: 0.12; stroke-width: 1.5 }
+.wet { stroke: #73390d }
 .straw { fill: none; stroke: #fffaf0; stroke-width: 6; stroke-linejoin: round }
 .stripes { stroke: var(--teal); stroke-dasharray: 6 7 }
