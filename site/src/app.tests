@@ -17,3 +17,26 @@ test "an address names a sheet, and one that's wrong opens the latest" {
   tab.visit("/?sheet=flood-0")
   expect tab.texts(css(".league")) == ["STARLITE LANES ✦ FLOOD No. 1"]
 }
+
+test "the help opens and closes, and keys don't reach the sheet behind it" {
+  tab = open_tab("/")
+  tab.click("How to play")
+  expect tab.is_visible("Later frames explain earlier ones")
+  tab.press("5")
+  tab.click("Got it")
+  expect not tab.is_visible("Later frames explain earlier ones")
+  expect drawn_line(tab, 0).starts_with("7?")
+}
+
+test "the largest sheet and its hints fit a phone, with the keypad in reach" {
+  tab = open_tab("/?sheet=flood-4")
+  tab.resize(360, 700)
+  expect not tab.overflows_horizontally(css("html"))
+  keypad = tab.bounding_box(css(".keypad"))
+  expect keypad.y + keypad.height <= 700.0
+  tab.click("Hint")
+  tab.click("Show me how")
+  expect not tab.overflows_horizontally(css("html"))
+  button = tab.bounding_box("Write it in")
+  expect button.y + button.height <= 700.0
+}

@@ -7,7 +7,9 @@
   color: var(--paper);
 }
 
-h1 { margin: 0 auto 0 0; font: italic 700 2rem/1.1 var(--font-heading); color: var(--gold) }
+hgroup { margin-right: auto }
+hgroup p { margin: 0; color: inherit; font-size: 0.85rem; opacity: 0.85 }
+h1 { margin: 0; font: italic 700 2rem/1.1 var(--font-heading); color: var(--gold) }
 h1 span { color: var(--paper) }
 
 nav, .actions { display: flex; align-items: center; border-radius: 2rem; background: var(--raised) }
@@ -35,9 +37,15 @@ button:disabled, .dead-end { opacity: 0.35 }
 .levels [aria-current="true"] { background: var(--gold); color: var(--old-ink) }
 .numbers { font-weight: 600; white-space: nowrap }
 
+/* The slip beside the sheet says the same at more length. */
+@media (min-width: 1100px) {
+  hgroup p { display: none }
+}
+
 @media (max-width: 700px) {
   .masthead { justify-content: space-between; column-gap: 0.3rem; padding: 0.6rem 0.3rem 1.1rem }
-  h1 { flex: 1 1 calc(100% - 8rem); font-size: 1.35rem }
+  hgroup { flex: 1 1 calc(100% - 8.5rem) }
+  h1 { font-size: clamp(1.1rem, 5.4vw, 1.6rem) }
   nav { order: 1 }
   .levels a { padding-inline: 0.8rem }
 }

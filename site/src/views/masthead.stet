@@ -6,10 +6,16 @@ import ../play
 import ../rules/deal { Level, SheetId, SheetNumber }
 import ../rules/notes { Notes }
 import ../shelf
+import ./help { Help }
 
 pub view Masthead() {
+  var shows_help = false
+
   <header class="masthead">
-    <h1>"The Soggy " <span>"Bowling Sheet"</span></h1>
+    <hgroup>
+      <h1>"The Soggy " <span>"Bowling Sheet"</span></h1>
+      <p>"Work out every washed-away roll."</p>
+    </hgroup>
     <nav class="levels" aria-label="Levels">
       for level in Level.all {
         <a
@@ -42,8 +48,12 @@ pub view Masthead() {
       >
         <Icon name={icons.link}/>
       </button>
+      <button aria-label="How to play" data-tip="How to play" on.click={@shows_help = true}>
+        <Icon name={icons.circle_question_mark}/>
+      </button>
     </div>
   </header>
+  if @shows_help { <Help on.close={@shows_help = false}/> }
 }
 
 view SheetLink(step: Int, label: Str, children: view()) {
