@@ -55,7 +55,7 @@ main { display: grid; grid-template-columns: minmax(0, 1fr); gap: 1.1rem 1.25rem
 .slip p { margin: 0 }
 
 @media (max-width: 700px) {
-  :root { scroll-padding-block: 6rem 50dvh }
+  :root { scroll-padding-top: 9.5rem }
   .table { padding: 0 0.4rem 1rem }
 
   /* The keypad stays under the thumb, and gives up its place to a hint. */

@@ -72,7 +72,9 @@ fn ask() {
   @asked = Asked { hint: found, reading: play.reading }
   play.count_hint()
   pen.select(box)
-  Window.scroll_into_view(pen.id_of(box))
+
+  // On a phone the hint covers the bottom of the window.
+  if play.layout.is_tall { Window.scroll_to(pen.id_of(box)) }
 }
 
 fn subject_of(found: Hint) -> Box {

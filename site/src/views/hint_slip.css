@@ -3,7 +3,7 @@ header { display: flex; align-items: center; justify-content: space-between }
 footer { display: flex; justify-content: end; gap: 0.5rem; margin-top: 0.25rem }
 
 .words { display: grid; align-content: start; gap: 0.55rem; overflow-y: auto }
-.lead { font: 700 1.15rem/1.3 var(--font-heading) }
+.lead { font: 700 1.15rem/1.3 var(--font-heading); text-wrap: balance }
 .rules { color: #4c5556; font-size: 0.8rem }
 .conclusions { font-weight: 600 }
 

@@ -2,19 +2,17 @@ svg { width: 100%; max-width: 24rem; margin-inline: auto; border-radius: 0.45rem
 text { fill: var(--gold); font: italic 700 38px var(--font-heading) }
 
 /* Everything rests where it ends up, which is all that's shown if motion is turned off. */
-.pin { transform: translate(var(--fling), 14px) rotate(95deg) }
-.pin:is(:nth-child(even) > *) { transform: translate(var(--fling), 22px) rotate(-100deg) }
-.ball { transform: translate(160px, 108px) scale(0.65) }
+.pin { transform: translate(var(--fling), 30px) rotate(var(--spin)); transform-box: fill-box; transform-origin: center }
+.ball { transform: translate(160px, 82px) scale(0.55) }
 
 @media (prefers-reduced-motion: no-preference) {
-  .ball { animation: roll 2s ease-out }
-  .pin { animation: scatter 0.8s calc(0.75s + var(--lag)) ease-out backwards }
+  .ball { animation: roll 1s ease-out }
+  .pin { animation: scatter 0.8s calc(0.65s + var(--lag)) ease-out backwards }
   text { animation: cheer 0.4s 1.4s backwards }
 }
 
 @keyframes roll {
   from { transform: translate(230px, 190px) scale(1.7) rotate(-700deg) }
-  38% { transform: translate(166px, 76px) scale(0.5) rotate(-160deg) }
 }
 
 @keyframes scatter {

@@ -14,7 +14,8 @@ pub view Lane() {
       <g transform="translate({160 + across * 17} {86 - row * 6})">
         <g
           class="pin"
-          style.--fling="{across * 42 + (row % 2 * 2 - 1) * 26}px"
+          style.--fling="{across * 14 + (row * 37 + across * 23).floor_mod(40) - 20}px"
+          style.--spin="{(row * 53 + across * 97).floor_mod(50) + if across > 0 { 65 } else { -115 }}deg"
           style.--lag="{row * 35}ms"
         >
           <path

@@ -17,10 +17,13 @@ const title_height = 84.0
 const heading_height = 30.0
 const tape_gap = 12.0
 const tape_size = 48.0
-const total_height = 38.0
 
 pub fn Layout.margin(self) -> F64 {
   if @is_tall { 10.0 } else { 24.0 }
+}
+
+fn Layout.total_height(self) -> F64 {
+  if @is_tall { 36.0 } else { 44.0 }
 }
 
 pub fn Layout.width(self) -> F64 {
@@ -37,18 +40,26 @@ pub fn Layout.cell(self, bowler: Size, frame: FrameIndex) -> Rect {
   }
 
   width = 50.0 * F64(box_count(frame))
-  Rect { x: 126.0 + F64(frame) * 100.0, y: top + F64(bowler) * 96.0, width, height: 96.0 }
+
+  // A small team has room for taller boxes.
+  height = 152.0 - 12.0 * F64(@bowlers)
+  Rect { x: 126.0 + F64(frame) * 100.0, y: top + F64(bowler) * height, width, height }
 }
 
 pub fn Layout.box(self, box: Box) -> Rect {
   cell = @cell(box.bowler, box.frame)
   width = cell.width / F64(box_count(box.frame))
-  Rect { x: cell.x + F64(box.ball) * width, y: cell.y, width, height: cell.height - total_height }
+  Rect {
+    x: cell.x + F64(box.ball) * width,
+    y: cell.y,
+    width,
+    height: cell.height - @total_height(),
+  }
 }
 
 pub fn Layout.total(self, bowler: Size, frame: FrameIndex) -> Rect {
   cell = @cell(bowler, frame)
-  Rect { ..cell, y: cell.bottom() - total_height, height: total_height }
+  Rect { ..cell, y: cell.bottom() - @total_height(), height: @total_height() }
 }
 
 pub fn Layout.name(self, bowler: Size) -> Rect {

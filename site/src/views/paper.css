@@ -15,6 +15,10 @@
 .frame-number { fill: var(--paper); font: 700 17px var(--font-sans) }
 .rule { fill: none; stroke: var(--teal); stroke-width: 2 }
 
+.pinned { position: absolute; inset-inline: 0; bottom: 0; pointer-events: none }
+.pinned svg { position: sticky; top: 0; display: block; width: 100% }
+.pinned .name { fill: var(--paper); font-size: 21px }
+
 .cursor { fill: none; stroke: var(--ink); stroke-width: 4.5; pointer-events: none }
 .cursor.penciling { stroke: #37393f; stroke-dasharray: 7 4 }
 

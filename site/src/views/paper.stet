@@ -49,10 +49,11 @@ pub view Paper() {
         }
       }
       <Counts/>
-      <Area class="cursor" class.penciling={pen.is_pencil} of={@layout.box(pen.selected)} rx="5"/>
       <Arrows/>
+      <Area class="cursor" class.penciling={pen.is_pencil} of={@layout.box(pen.selected)} rx="5"/>
       if play.is_solved { <Stamp/> }
     </svg>
+    if @layout.is_tall { <PinnedNames/> }
   </div>
 }
 
@@ -66,12 +67,27 @@ view Title() {
 }
 
 view Stamp() {
-  <g transform="translate({play.layout.width() - if play.layout.is_tall { 130.0 } else { 140.0 }} 42) rotate(-7)">
+  <g transform="translate({play.layout.width() - if play.layout.is_tall { 114.0 } else { 140.0 }} 42) rotate(-7)">
     <g class="stamp">
       <rect x="-102" y="-23" width="204" height="46" rx="7"/>
       <text text-anchor="middle" dy="0.36em">"RECOVERED"</text>
     </g>
   </g>
+}
+
+// On a phone the names head the columns, and stay in view while the sheet scrolls.
+view PinnedNames() {
+  live layout = play.layout
+  live strip = @layout.name(0)
+
+  <div class="pinned" style.top="{100.0 * @strip.y / @layout.height()}%" aria-hidden="true">
+    <svg viewBox="0 {@strip.y} {@layout.width()} {@strip.height}">
+      for bowler, name in play.dealt.names key bowler {
+        <Area class="heading" of={@layout.name(bowler)}/>
+        <Print class="name" within={@layout.name(bowler)}>{name}</Print>
+      }
+    </svg>
+  </div>
 }
 
 view Form() {
@@ -83,8 +99,10 @@ view Form() {
       <Print class="frame-number" within={@layout.frame_number(frame)}>"{frame + 1}"</Print>
     }
     for bowler, name in play.dealt.names key bowler {
-      <Area class="rule" of={@layout.name(bowler)}/>
-      <Print class="name" within={@layout.name(bowler)}>{name}</Print>
+      if not @layout.is_tall {
+        <Area class="rule" of={@layout.name(bowler)}/>
+        <Print class="name" within={@layout.name(bowler)}>{name}</Print>
+      }
       for frame in 0..frame_count { <Area class="rule" of={@layout.cell(bowler, frame)}/> }
     }
   </g>

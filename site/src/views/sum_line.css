@@ -12,6 +12,11 @@
   text-align: center;
 }
 
+/* On a phone a hint has half the window, so its tiles are tighter. */
+@media (max-width: 700px) {
+  .term { padding: 0.1rem 0.4rem; line-height: 1.15 }
+}
+
 .key { background: rgb(255 201 77 / 0.5) }
 small { color: #4c5556; font-size: 0.75rem }
 b { font-size: 1.1rem; font-variant-numeric: tabular-nums; white-space: nowrap }
