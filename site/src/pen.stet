@@ -62,7 +62,9 @@ pub fn enter(mark: Mark) {
 
   scored = as_scored(mark, box, play.reading)
   if @is_pencil {
-    play.change(notes => notes.toggle_pencil(box, scored))
+    // A number that was penciled in before it made a spare still comes out by its own key.
+    candidate = if play.notes.at(box).pencil.has(mark) { mark } else { scored }
+    play.change(notes => notes.toggle_pencil(box, candidate))
   } else {
     play.change(notes => notes.write(box, scored))
   }

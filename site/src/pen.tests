@@ -74,3 +74,22 @@ test "a box on the fourth line isn't kept for a sheet of two" {
   tab.visit("/?sheet=splash-1")
   expect selected(tab) == "box-0-0-1" and tab.count(css(".name")) == 2
 }
+
+test "a spare is still a spare if its second roll was written first" {
+  tab = open_tab("/")
+  write(tab, 0, 7, 1, "7")
+  write(tab, 0, 7, 0, "3")
+  expect drawn_line(tab, 0).contains(" 3/=114 ") and tab.count(css(".illegal")) == 0
+}
+
+test "a candidate can be taken out after the roll before it is known" {
+  tab = open_tab("/")
+  tab.press("p")
+  write(tab, 0, 7, 1, "7")
+  expect penciled(tab, 0, 7, 1) == "7"
+  tab.press("p")
+  write(tab, 0, 7, 0, "3")
+  tab.press("p")
+  write(tab, 0, 7, 1, "7")
+  expect penciled(tab, 0, 7, 1) == ""
+}

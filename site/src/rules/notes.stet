@@ -1,7 +1,7 @@
 // What the player has written on a sheet.
 import json { Json }
 import ./bowling { FrameIndex, frame_count, last_frame }
-import ./marks { Ball, Mark }
+import ./marks { Mark }
 import ./sheet { Box, Cell, Line, Sheet }
 
 pub data Note { ink: Mark? = none, pencil: List<Mark> = [] }
@@ -75,23 +75,30 @@ pub fn Notes.laid_over(self, sheet: Sheet) -> Sheet {
 fn Notes.fill(self, cell: Cell, bowler: Size, frame: FrameIndex) -> Cell {
   claim result.keeps(cell)
 
-  first = cell.marks[0] else @ink(bowler, frame, 0)
+  first = cell.marks[0] else @ink(Box { bowler, frame, ball: 0 }, none)
   is_over = first == Mark.strike and frame < last_frame
-  second = cell.marks[1] else if is_over { :unused } else { @ink(bowler, frame, 1) }
+  second = cell.marks[1]
+    else if is_over { :unused } else { @ink(Box { bowler, frame, ball: 1 }, first) }
   is_open = first is some(:pins(_)) and second is some(:pins(_))
-  third = cell.marks[2] else if is_open { :unused } else { @ink(bowler, frame, 2) }
+  third = cell.marks[2]
+    else if is_open { :unused } else { @ink(Box { bowler, frame, ball: 2 }, second) }
   Cell { marks: [first, second, third], total: cell.total }
 }
 
-fn Notes.ink(self, bowler: Size, frame: FrameIndex, ball: Ball) -> Mark? {
-  @boxes.get(Box { bowler, frame, ball })?.ink
-}
+fn Notes.ink(self, box: Box, before: Mark?) -> Mark? { following(before, try @boxes.get(box)?.ink) }
 
-// A number that clears the pins left by the roll before is written as a spare, as a scorer would.
-pub fn as_scored(mark: Mark, box: Box, sheet: Sheet) -> Mark {
-  if box.ball == 0 { return mark }
-  match (sheet.mark(Box { ..box, ball: box.ball - 1 }), mark) {
+// A number that clears the pins left by the roll before is a spare, as a scorer would write it.
+fn following(before: Mark?, mark: Mark) -> Mark {
+  match (before, mark) {
     (some(:pins(fallen)), :pins(pins)) if fallen == 10 - pins => :spare
     else => mark
+  }
+}
+
+pub fn as_scored(mark: Mark, box: Box, sheet: Sheet) -> Mark {
+  if box.ball == 0 {
+    mark
+  } else {
+    following(sheet.mark(Box { ..box, ball: box.ball - 1 }), mark)
   }
 }

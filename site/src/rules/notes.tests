@@ -1,6 +1,6 @@
 import ./samples { line, line_text }
 
-fn box(frame: FrameIndex, ball: Ball) -> Box { Box { bowler: 0, frame, ball } }
+fn box(frame: FrameIndex, ball: Int) -> Box { Box { bowler: 0, frame, ball } }
 
 fn sheet_of(text: Str) -> Sheet { Sheet { lines: [line(text)], counts: List.filled(10, 0) } }
 

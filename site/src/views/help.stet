@@ -19,7 +19,11 @@ pub view Help(on.close) {
         <b>"open"</b>
         ", and scores the pins that fell. A dash is a miss."
       </li>
-      <li>"A " <b>"spare"</b> " (/) clears them in two rolls, and earns 10 plus the next roll."</li>
+      <li>
+        "A "
+        <b>"spare"</b>
+        " (/) clears them in two rolls, and earns 10 plus the next roll. It's always marked that way, so a number in the second box means that pins were left."
+      </li>
       <li>
         "A "
         <b>"strike"</b>

@@ -11,11 +11,13 @@ pub view Lane() {
     <path d="M84 62H236L310 130H10Z" fill="#e2b26c"/>
     <path d="M114 62L70 130M145 62L130 130M175 62L190 130M206 62L250 130" stroke="#c8934a"/>
     for (across, row) in rack key (across, row) {
+      // This keeps the pins from all falling alike.
+      jitter = (row * 37 + across * 23).floor_mod(50)
       <g transform="translate({160 + across * 17} {86 - row * 6})">
         <g
           class="pin"
-          style.--fling="{across * 14 + (row * 37 + across * 23).floor_mod(40) - 20}px"
-          style.--spin="{(row * 53 + across * 97).floor_mod(50) + if across > 0 { 65 } else { -115 }}deg"
+          style.--fling="{across * 14 + jitter - 25}px"
+          style.--spin="{jitter + if across > 0 { 65 } else { -115 }}deg"
           style.--lag="{row * 35}ms"
         >
           <path
