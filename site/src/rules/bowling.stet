@@ -107,11 +107,7 @@ pub fn Game.total(self, at: FrameIndex) -> Int {
   claim result == @total_before(at + 1)
 
   var total = 0
-  for earlier in 0..at + 1 {
-    invariant total == @total_before(earlier)
-
-    total += @score(earlier)
-  }
+  for earlier in 0..at + 1 { total += @score(earlier) }
 
   total
 }

@@ -56,9 +56,7 @@ pub fn Options.pins(self, at: FrameIndex) -> Range {
   claim 0 <= result.low <= 30 and 0 <= result.high <= 30
 
   var low = 30, high = 0
-  for done, frame in @frames[at] {
-    invariant every earlier in 0..done { low <= @frames[at][earlier].pins() <= high }
-
+  for frame in @frames[at] {
     low = min(low, frame.pins())
     high = max(high, frame.pins())
   }

@@ -26,11 +26,7 @@ pub fn Puzzle.erase(edit self, spots: [Spot], most_ways: Int) -> ignorable Bool 
   claim result or @sheet == old @sheet
 
   var wetter = copy @sheet
-  for spot in spots {
-    invariant wetter.fits(@team)
-
-    wetter.erase(spot)
-  }
+  for spot in spots { wetter.erase(spot) }
 
   var knowledge = Knowledge(wetter)
   knowledge.learn_all(most_ways)
