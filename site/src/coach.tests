@@ -71,3 +71,13 @@ test "a longer hint can be stepped through both ways" {
   tab.click("Back")
   expect hint_words(tab) == first_step
 }
+
+test "a frame that its own marks settle needs no sum" {
+  tab = open_tab("/?sheet=splash-230")
+  tab.click("Hint")
+  expect tab.is_visible("Its own marks are enough.")
+  tab.click("Show me how")
+  expect tab.texts(css(".answers li b")) == ["a miss"]
+  tab.click("Write it in")
+  expect drawn_line(tab, 1).words().list()[8].starts_with("-9")
+}
