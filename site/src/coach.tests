@@ -81,3 +81,20 @@ test "a frame that its own marks settle needs no sum" {
   tab.click("Write it in")
   expect drawn_line(tab, 1).words().list()[8].starts_with("-9")
 }
+
+test "a hint turns to the machine where a total was lost" {
+  tab = open_tab("/?sheet=splash-1")
+  for ball, key in ["9", "/", "7"] { write(tab, 0, 9, ball, key) }
+  for ball, key in ["9", "/"] { write(tab, 1, 9, ball, key) }
+  tab.click("Hint")
+  expect tab.is_visible("Look at the machine's count for frame 10.")
+  tab.click("Show me how")
+  expect hint_words(tab) == [
+    "The machine counted 34 pins in frame 10.",
+    "Ned's frame 10 is a spare and starts with 9.",
+    "Ned knocked down the rest, 34 − 17 = 17:",
+    "Lou 17 + Ned ? = 34",
+    "So Ned's frame 10 is 9 then a spare then 7.",
+    "Ned, frame 10, third roll: 7",
+  ]
+}

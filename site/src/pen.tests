@@ -40,6 +40,7 @@ test "pencil marks toggle, hide under ink and come back" {
   tab.click("Pencil")
   for key in ["x", "4", "7", "4"] { tab.press(key) }
   expect penciled(tab, 1, 2, 0) == "7X"
+  expect ["Write 4", "Write 7"].map(key => tab.attribute(key, "aria-pressed")) == ["false", "true"]
   tab.press("p")
   tab.press("7")
   expect penciled(tab, 1, 2, 0) == ""

@@ -17,7 +17,9 @@ fn fill_in(tab: BrowserTab) {
 test "the last right mark finishes the sheet, and the results are the games'" {
   tab = open_tab("/")
   expect tab.texts(css("#progress")) == ["19 frames to go."]
+  expect tab.count(css(".wet")) == 1
   fill_in(tab)
+  expect tab.count(css(".wet")) == 0
   expect drawn_line(tab, 1) == "6/=20 X=50 X=70 X=84 -4=88 7-=95 61=102 8/=113 1/=132 9/7=149"
   expect tab.texts(css("#summary")) == ["Bowl Weevils scored 299. You didn't take a single hint."]
   expect tab.texts(css(".finish li"))

@@ -10,7 +10,7 @@ button:focus-visible { outline: 3px solid var(--gold); outline-offset: 1px }
 .key:active:enabled { translate: 0 2px; box-shadow: 0 1px 0 #b9ab86 }
 .key svg { width: 2.3rem; height: 2.3rem }
 .penciling .key { background: #e2e0d8; stroke: #37393f }
-.penciling .penciled { background: var(--gold) }
+.penciling .key[aria-pressed="true"] { background: var(--gold) }
 
 .tools button { flex: 1 1 auto; padding-inline: 0.85rem; background: var(--raised); color: var(--paper) }
 .tools .ask { background: var(--red) }

@@ -54,7 +54,7 @@ view MarkKey(mark: Mark) {
 
   <button
     class="key"
-    class.penciled={pen.is_pencil and @note.ink is none and @note.pencil.has(mark)}
+    aria-pressed={if pen.is_pencil { @note.ink is none and @note.pencil.has(mark) }}
     aria-label="Write {spoken(mark)}"
     disabled={pen.obstacle is not none or not can_hold(pen.selected, mark)}
     on.click={pen.enter(mark)}
