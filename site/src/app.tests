@@ -18,6 +18,17 @@ test "an address names a sheet, and one that's wrong opens the latest" {
   expect tab.texts(css(".league")) == ["STARLITE LANES ✦ FLOOD No. 1"]
 }
 
+// The page deals in JavaScript, and the rules' own tests don't.
+test "the page deals the last sheet as it's pinned" {
+  tab = open_tab("/?sheet=flood-999999")
+  expect List.filled_by(4, bowler => drawn_line(tab, bowler)) == [
+    "9? 6?=24 ??=37 ?? ??=81 ?? ?? 9? ?? ?2=142",
+    "4? 8?=15 7?=34 ?? 5?=52 ?? 7?=89 ??=106 ??=125 ???",
+    "8? ??=40 8? ?? 8?=97 ?? 8? ?2=124 3? 3??=146",
+    "?- 3? ?? 7?=41 9? ?- 7? ?? 8?=106 3??=125",
+  ]
+}
+
 test "the help opens and closes, and keys don't reach the sheet behind it" {
   tab = open_tab("/")
   tab.click("How to play")

@@ -16,6 +16,21 @@ test "ink and pencil outlast a reload, and stay with their own sheet" {
   expect drawn_line(tab, 0).starts_with("72") and penciled(tab, 1, 1, 0) == "X"
 }
 
+test "work that was saved earlier opens on its own sheet, and on no other" {
+  tab = open_tab("/")
+  ink = `[{"bowler":0,"frame":9,"ball":2},{"ink":{"pins":4},"pencil":[]}]`
+  pencil = `[{"bowler":1,"frame":9,"ball":0},{"ink":null,"pencil":[{"pins":7},"strike"]}]`
+  work = `{"sheets":{"splash-999999":{"notes":{"boxes":[` + "{ink},{pencil}" + `]},"hints":1}}}`
+  tab.store(:local, "soggy-bowling/work", work)
+  tab.visit("/?sheet=splash-999999")
+  expect drawn_line(tab, 0).ends_with(" ?84=131") and penciled(tab, 1, 9, 0) == "7X"
+  expect not tab.is_disabled("Start over")
+  for other in ["spill-999999", "splash-99999", "splash-999"] {
+    tab.visit("/?sheet={other}")
+    expect tab.is_disabled("Start over")
+  }
+}
+
 test "each level, and the bare address, go back to where they were left" {
   tab = open_tab("/?sheet=spill-7")
   tab.click("Splash")
