@@ -1,5 +1,5 @@
 // Boils a frame's options down to a few facts that can be put in words.
-import ./bowling { Frame, FrameIndex }
+import ./bowling { Frame, FrameIndex, last_frame }
 import ./options { legal_at }
 
 pub type Opening = open | spare | strike
@@ -11,8 +11,11 @@ fn opening_of(frame: Frame) -> Opening {
   if frame.is_strike() { :strike } else if frame.is_spare() { :spare } else { :open }
 }
 
-fn measure(frame: Frame, aspect: Aspect) -> Int {
+// A ball that isn't rolled has no measure, since a hint would be wrong to call it a 0.
+fn measure(frame: Frame, at: FrameIndex, aspect: Aspect) -> Int? {
   match aspect {
+    :first_two | :second if frame.is_strike() and at < last_frame => none
+    :third if frame.is_open() or at < last_frame => none
     :opening => Int(opening_of(frame))
     :pins => frame.pins()
     :first => frame.first
@@ -25,18 +28,22 @@ fn measure(frame: Frame, aspect: Aspect) -> Int {
 // An aspect of the frame has one of these values, which are in order.
 pub data Fact { aspect: Aspect, values: List<Int> }
 
-fn Fact.holds_for(self, frame: Frame) -> Bool { @values.has(measure(frame, @aspect)) }
+fn Fact.holds_for(self, frame: Frame, at: FrameIndex) -> Bool {
+  measure(frame, at, @aspect) is some(value) and @values.has(value)
+}
 
 fn fitting(facts: [Fact], at: FrameIndex) -> Int {
-  legal_at(at).count(frame => facts.all(fact => fact.holds_for(frame)))
+  legal_at(at).count(frame => facts.all(fact => fact.holds_for(frame, at)))
 }
 
 // The facts that are true of all these frames, less any that the others imply.
 fn shared_facts(frames: [Frame], at: FrameIndex) -> List<Fact> {
-  var facts = Aspect.all.map(aspect => Fact {
-    aspect,
-    values: Set.of(frames.map(frame => measure(frame, aspect))).keys().sorted(),
-  })
+  var facts = Aspect.all
+    .map(aspect => Fact {
+      aspect,
+      values: Set.of(frames.filter_map(frame => measure(frame, at, aspect))).keys().sorted(),
+    })
+    .filter(fact => frames.all(frame => fact.holds_for(frame, at)))
 
   tightest = fitting(facts, at)
 

@@ -3,5 +3,5 @@ test "a description is true of every option" (picks: List<u8>, is_last: Bool) {
   legal = legal_at(at)
   frames = Set.of(picks.map(pick => legal[Int(pick) % legal.size])).keys()
   cases = describe(frames, at)
-  expect frames.all(frame => cases.any(facts => facts.all(fact => fact.holds_for(frame))))
+  expect frames.all(frame => cases.any(facts => facts.all(fact => fact.holds_for(frame, at))))
 }

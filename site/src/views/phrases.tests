@@ -1,4 +1,5 @@
 import ../rules/bowling { legal_frames }
+import ./skeptic { is_true_of, rolls_of }
 
 fn known(at: FrameIndex, is_possible: fn(Frame) -> Bool) -> Text {
   what_is_known(legal_frames(at).filter(is_possible), at)
@@ -14,6 +15,12 @@ test "a frame is described by what pins it down" {
   expect known(0, frame => frame.is_open() and frame.first == 6) == "is open and starts with 6"
   expect known(9, frame => frame.is_spare() and frame.third == 7)
     == "is a spare and has 17 pins in all"
+}
+
+test "a ball that may not have been rolled isn't called a 0" {
+  expect known(9, frame => frame.first == 8 and frame.third <= 1)
+    == "has 8 to 11 pins in all and starts with 8"
+  expect known(0, frame => frame.second == 0) == "either has 0 for its second roll, or is a strike"
 }
 
 test "one option is spelled out" {
@@ -32,4 +39,37 @@ test "a few options with little in common are listed" {
 test "many options with little in common are sorted by how they open" {
   expect known(0, frame => frame.pins() == 7 or (frame.is_spare() and frame.first == 2))
     == "either has 7 pins in all, or is a spare and starts with 2"
+}
+
+// What's said of these options, if it's false of any of them.
+fn false_phrase(frames: [Frame], at: FrameIndex) -> Text? {
+  // A hint doesn't mention a frame of which nothing is known.
+  if frames.size == legal_frames(at).size { return none }
+
+  phrase = what_is_known(frames, at)
+  if frames.all(frame => is_true_of(phrase, rolls_of(frame, at + 1))) { none } else { phrase }
+}
+
+// The numbers that marks and sums can tell of a frame.
+fn measures(frame: Frame) -> List<Int> {
+  [frame.first, frame.second, frame.third, frame.first + frame.second, frame.pins()]
+}
+
+test "what's said of the frames that share a number is true of each" {
+  at = each(0, 9)
+  measure = each(0..5)
+  legal = legal_frames(at)
+  for low in 0..=30 {
+    for high in low..=low + 2 {
+      frames = legal.filter(frame => low <= measures(frame)[measure] <= high)
+      if not frames.is_empty() { expect false_phrase(frames, at) is none }
+    }
+  }
+}
+
+test "what's said of any options is true of each" (first_pick: u8, picks: List<u8>, is_last: Bool) {
+  at = if is_last { 9 } else { 0 }
+  legal = legal_frames(at)
+  frames = Set.of((picks + [first_pick]).map(pick => legal[Int(pick) % legal.size])).keys()
+  expect false_phrase(frames, at) is none
 }
