@@ -1,10 +1,12 @@
-import ../rules/deal { Level, SheetId, deal }
+import random
+import ../rules/deal { Deal, Level, SheetId, deal }
 import ../rules/hints { find_hint }
 import ../rules/knowledge { Clue, Knowledge }
 import ../rules/chains { after_learning, narrowed_places }
 import ../rules/notes { Notes }
 import ../rules/samples { line }
 import ../rules/sheet { Box, Sheet }
+import ./skeptic { expect_true, is_true_of, read_remark, rolls_of }
 
 fn text_of(explanation: Explanation) -> Text {
   sums = explanation.sums.map(terms => terms.map(term => "[{term.figure}]").join(" + "))
@@ -17,18 +19,23 @@ fn text_of(explanation: Explanation) -> Text {
   parts.join(" ")
 }
 
-// Every step of every hint that it takes to solve a sheet.
-fn explanations(level: Level, number: Int) -> List<Explanation> {
-  dealt = deal(SheetId { level, number })
-  near = Box { bowler: 0, frame: 0, ball: 0 }
-  var notes = Notes {}, all = List<Explanation>()
-  while find_hint(dealt.puzzle, notes.laid_over(dealt.puzzle.sheet), near, level.most_ways)
+// Every step of every hint that it takes to solve a sheet, from these notes on.
+fn steps_to_solve(dealt: Deal, take notes: Notes, near: Box) -> List<Step> {
+  var all = List<Step>()
+  while find_hint(dealt.puzzle, notes.laid_over(dealt.puzzle.sheet), near, dealt.id.level.most_ways)
       is some(:deduction(deduction)) {
-    all.append(deduction.steps.map(step => explain(step, dealt.names)))
+    all.extend(deduction.steps)
     for answer in deduction.answers { notes.write(answer.box, answer.mark) }
   }
 
   all
+}
+
+const corner = Box { bowler: 0, frame: 0, ball: 0 }
+
+fn explanations(level: Level, number: Int) -> List<Explanation> {
+  dealt = deal(SheetId { level, number })
+  steps_to_solve(dealt, Notes {}, corner).map(step => explain(step, dealt.names))
 }
 
 // Explains one clue on a sheet where the machine counted `count` pins in every frame.
@@ -81,4 +88,45 @@ test "every sum that a hint prints comes to its total" {
       expect numbers.sum() == explanation.total
     }
   }
+}
+
+// A sentence that's true of the real game only by luck is no deduction.
+fn expect_known(sentences: [Text], known: Knowledge, dealt: Deal) {
+  for sentence in sentences {
+    remark = read_remark(sentence, dealt)
+    options = known.lines[remark.bowler].frames[remark.number - 1]
+    expect options.all(frame => is_true_of(remark.phrase, rolls_of(frame, remark.number)))
+  }
+}
+
+fn expect_true_hints(dealt: Deal, notes: Notes, near: Box) {
+  steps = steps_to_solve(dealt, notes, near)
+  expect not steps.is_empty()
+  for step in steps {
+    explanation = explain(step, dealt.names)
+    expect_true(explanation, dealt)
+    expect_known(explanation.premises, step.before, dealt)
+    expect_known(explanation.conclusions, step.after, dealt)
+  }
+}
+
+// Flood's sheets 61 and 190 once spoke of a third roll in an open frame.
+test "all that a hint prints is true of the games that were bowled" {
+  set_time_limit(120s)
+  level = each(Level.splash, Level.spill, Level.flood)
+  number = each(1, 2, 3, 4, 5, 6, 7, 8, 61, 190)
+  expect_true_hints(deal(SheetId { level, number }), Notes {}, corner)
+}
+
+test "so it is on any sheet, wherever the player has got to" (id: SheetId, seed: Int) {
+  set_time_limit(120s)
+  dealt = deal(id)
+  boxes = dealt.puzzle.sheet.boxes()
+  var rng = random.new(seed), notes = Notes {}
+  for box in boxes {
+    answer = dealt.puzzle.answer(box)
+    if rng.chance(0.2) and answer != :unused { notes.write(box, answer) }
+  }
+
+  expect_true_hints(dealt, notes, boxes[rng.below(boxes.size)])
 }

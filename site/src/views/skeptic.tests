@@ -1,6 +1,9 @@
 // Reads a hint's English as a doubting player would, and holds it against the balls that were
 // rolled. It shares no words or sums with the code that writes hints, and has to stay that way.
 import ../rules/bowling { Frame }
+import ../rules/deal { Deal }
+import ./explain { Explanation }
+import ./sum_line { Term }
 
 // The balls that were really rolled in a frame. Frames are counted from 1 here, as on the page.
 pub fn rolls_of(frame: Frame, number: Int) -> List<Int> {
@@ -11,14 +14,14 @@ pub fn rolls_of(frame: Frame, number: Int) -> List<Int> {
   if frame.first == 10 { [10] } else { [frame.first, frame.second] }
 }
 
-pub fn number(text: Str) -> Int { text.to_int() else panic("'{text}' isn't a number") }
+fn to_number(text: Str) -> Int { text.to_int() else panic("'{text}' isn't a number") }
 
-pub fn pieces(text: Str, joint: Str) -> List<Text> {
+fn pieces(text: Str, joint: Str) -> List<Text> {
   text.split_text(joint).list().map(piece => "{piece}")
 }
 
 // What stands in the gaps, if the text has this form, such as "starts with _".
-pub fn gaps(text: Str, form: Str) -> List<Text>? {
+fn gaps(text: Str, form: Str) -> List<Text>? {
   fixed = pieces(form, "_")
   var rest: Text = "{try text.strip_prefix(fixed[0])}", found = List<Text>()
   for i in 1..fixed.size {
@@ -34,15 +37,15 @@ pub fn gaps(text: Str, form: Str) -> List<Text>? {
 fn choices(text: Str) -> List<Text> { pieces(text.replace(" or ", ", "), ", ") }
 
 // Whether a number is among those of a text such as "0 to 2, 5 or 7".
-pub fn is_among(value: Int, text: Str) -> Bool {
+fn is_among(value: Int, text: Str) -> Bool {
   choices(text).any(choice => {
-    ends = pieces(choice, " to ").map(end => number(end))
+    ends = pieces(choice, " to ").map(end => to_number(end))
     ends[0] <= value <= ends[ends.size - 1]
   })
 }
 
 // What a scorer would call each ball.
-pub fn calls(rolls: [Int]) -> List<Text> {
+fn calls(rolls: [Int]) -> List<Text> {
   var said = List<Text>(), standing = 10, is_new_rack = true
   for pins in rolls {
     if pins == standing {
@@ -58,7 +61,7 @@ pub fn calls(rolls: [Int]) -> List<Text> {
   said
 }
 
-pub fn kind_of(rolls: [Int]) -> Text {
+fn kind_of(rolls: [Int]) -> Text {
   if rolls[0] == 10 { return "strike" }
   if rolls[0] + rolls[1] == 10 { "spare" } else { "open" }
 }
@@ -109,4 +112,126 @@ test is_true_of {
   "either has 7 pins in all, or is a spare and starts with 2", [2, 8] => true
   "either has 7 pins in all, or is a spare and starts with 2", [3, 7] => false
   "has 0 for its second roll", [10]                                   => false
+}
+
+// A sentence about one frame, such as "Ada's frame 2 starts with 6."
+pub data Remark { bowler: Int, number: Int, phrase: Text }
+
+pub fn read_remark(sentence: Str, dealt: Deal) -> Remark {
+  some([name, number, phrase]) =
+    gaps(sentence, "_'s frame _ _.") else panic("can't read '{sentence}'")
+  Remark { bowler: bowler_named(name, dealt), number: to_number(number), phrase }
+}
+
+fn bowler_named(name: Text, dealt: Deal) -> Int {
+  dealt.names.find(name) else panic("'{name}' isn't on the team")
+}
+
+fn bowled(dealt: Deal, bowler: Int, number: Int) -> List<Int> {
+  rolls_of(dealt.puzzle.team[bowler].frames[number - 1], number)
+}
+
+// How a frame really scored, by a strike's ten plus two rolls and a spare's ten plus one.
+fn true_tile(dealt: Deal, bowler: Int, number: Int) -> Term {
+  label = "Frame {number}"
+  own = bowled(dealt, bowler, number)
+  if number == 10 {
+    return Term { label, figure: "{own.sum()}", note: "no bonus" }
+  }
+
+  next = List.filled_by(10 - number, i => number + 1 + i).flat_map(at => bowled(dealt, bowler, at))
+  note = kind_of(own)
+  figure = match note {
+    "open" => "{own.sum()}"
+    "spare" => "10 + {next[0]}"
+    else => if next[0] == 10 { "10 + 10 + {next[1]}" } else { "10 + {next[0] + next[1]}" }
+  }
+
+  Term { label, figure, note }
+}
+
+fn points_of(tiles: [Term]) -> Int {
+  tiles.sum(tile => pieces(tile.figure, " + ").sum(part => to_number(part)))
+}
+
+const rule_book: List<(Text, Text)> = [
+  ("strike", "A strike earns 10 plus the next two rolls."),
+  ("spare", "A spare earns 10 plus the next roll."),
+  ("no bonus", "Frame 10 scores just its own two or three rolls."),
+]
+
+// Expects all that a step of a hint prints to be true of the games that were bowled.
+pub fn expect_true(step: Explanation, dealt: Deal) {
+  for sentence in step.premises + step.conclusions {
+    remark = read_remark(sentence, dealt)
+    expect is_true_of(remark.phrase, bowled(dealt, remark.bowler, remark.number))
+  }
+
+  if step.evidence.starts_with("The machine") {
+    expect_true_count(step, dealt)
+  } else {
+    expect_true_totals(step, dealt)
+  }
+}
+
+fn expect_true_totals(step: Explanation, dealt: Deal) {
+  some([name, _, frames, points]) =
+    gaps(step.evidence, "_'s _ _ scored _.") else panic("can't read '{step.evidence}'")
+  ends = pieces(frames.replace(" and ", " to "), " to ").map(end => to_number(end))
+  (first, last) = (ends[0], ends[ends.size - 1])
+  expect not frames.contains(" and ") or last == first + 1
+
+  tiles = List.filled_by(last, at => true_tile(dealt, bowler_named(name, dealt), at + 1))
+  (before, after) = (points_of(tiles[..first - 1]), points_of(tiles))
+  expect points == if first == 1 { "{after}" } else { "{after} − {before} = {after - before}" }
+  expect step.total == after - before
+  expect step.reasoning
+    == if step.sums.size == 1 {
+      "There is just one way to make {step.total}:"
+    } else {
+      "There are just {step.sums.size} ways to make {step.total}:"
+    }
+
+  expect step.sums.all(sum => points_of(sum) == step.total)
+  expect step.sums.all(sum => step.sums.count(other => other == sum) == 1)
+  expect step.sums.has(tiles[first - 1..].list())
+
+  // It gives the rule for each kind of frame in its sums, and no other.
+  notes = step.sums.flat_map(sum => sum.map(tile => tile.note))
+  rules = rule_book.filter(((note, _)) => notes.has(note)).map(((_, rule)) => rule)
+  printed = pieces(step.rules.replace(". ", ".\n"), "\n").filter(rule => not rule.is_empty())
+  expect printed.sorted() == rules.sorted()
+}
+
+fn expect_true_count(step: Explanation, dealt: Deal) {
+  some([count, _, frame]) = gaps(step.evidence, "The machine counted _ _ in frame _.")
+    else panic("can't read '{step.evidence}'")
+  pins = List.filled_by(dealt.names.size, mate => bowled(dealt, mate, to_number(frame)).sum())
+  expect to_number(count) == pins.sum() and step.total == pins.sum()
+
+  some([name, share]) =
+    gaps(step.reasoning, "_ knocked down _:") else panic("can't read '{step.reasoning}'")
+  bowler = bowler_named(name, dealt)
+  [tiles] = step.sums else panic("a count has one sum")
+  expect tiles.map(tile => tile.label) == dealt.names and tiles[bowler].figure == "?"
+
+  // What the teammates' tiles come to, at their least and their most.
+  var least = 0, most = 0
+  for mate, tile in tiles {
+    if mate == bowler { continue }
+    expect is_among(pins[mate], tile.figure)
+    ends = pieces(tile.figure, " to ").map(end => to_number(end))
+    least += ends[0]
+    most += ends[ends.size - 1]
+  }
+
+  floor = "{count} − {most} = {pins.sum() - most}"
+  ceiling = "{count} − {least} = {pins.sum() - least}"
+  true_shares: List<Text> = if least == most {
+    ["the rest, {floor}"]
+  } else {
+    ["at least {floor}", "at most {ceiling}", "at least {floor} and at most {ceiling}"]
+  }
+
+  expect true_shares.has(share)
 }
