@@ -63,11 +63,27 @@ test "a longer hint can be stepped through both ways" {
     tab.press("h")
   }
 
+  expect hint_words(tab) == [
+    "You can work out a roll in Fay's frame 10.",
+    "It takes 2 steps. Start with the machine's count for frame 10.",
+  ]
   tab.click("Show me how")
   first_step = hint_words(tab)
+  expect first_step[0] == "The machine counted 38 pins in frame 10."
   expect tab.is_visible("Hint, step 1 of 2") and tab.count(css(".answers")) == 0
   tab.click("Next step")
   expect tab.is_visible("Hint, step 2 of 2") and tab.count(css(".answers")) == 1
+  expect hint_words(tab) == [
+    "Fay's frames 9 and 10 scored 176 − 140 = 36.",
+    "Fay's frame 10 has 18 pins in all.",
+    "There is just one way to make 36:",
+    "Frame 9 10 + 8 spare + Frame 10 18 no bonus = 36",
+    "A spare earns 10 plus the next roll. Frame 10 scores just its own two or three rolls.",
+    "So Fay's frame 10 is 8 then a spare then 8.",
+    "Fay, frame 10, first roll: 8",
+    "Fay, frame 10, second roll: a spare",
+    "Fay, frame 10, third roll: 8",
+  ]
   tab.click("Back")
   expect hint_words(tab) == first_step
 }
@@ -80,6 +96,18 @@ test "a frame that its own marks settle needs no sum" {
   expect tab.texts(css(".answers li b")) == ["a miss"]
   tab.click("Write it in")
   expect drawn_line(tab, 1).words().list()[8].starts_with("-9")
+}
+
+// A strike in the second box tells the first roll, and leaves eleven ways to end the frame.
+test "a hint that settles one roll doesn't say that the whole frame is settled" {
+  tab = open_tab("/?sheet=splash-4")
+  write(tab, 1, 9, 1, "x")
+  tab.click("Hint")
+  tab.click("Show me how")
+  expect hint_words(tab)[0] == "Nothing else can go in this box, with the marks that the frame has."
+  expect tab.texts(css(".answers li b")) == ["a strike"]
+  tab.click("Write it in")
+  expect drawn_line(tab, 1).ends_with(" XX?=181")
 }
 
 test "a hint turns to the machine where a total was lost" {
@@ -96,5 +124,23 @@ test "a hint turns to the machine where a total was lost" {
     "Lou 17 + Ned ? = 34",
     "So Ned's frame 10 is 9 then a spare then 7.",
     "Ned, frame 10, third roll: 7",
+  ]
+}
+
+test "a total that can be made in two ways shows both" {
+  tab = open_tab("/?sheet=splash-5")
+  for _ in 0..100 {
+    if tab.count(css(".hint .sum")) > 1 { break }
+    tab.press("h")
+  }
+
+  expect hint_words(tab) == [
+    "Ned's frames 7 and 8 scored 146 − 99 = 47.",
+    "Ned's frame 7 is a strike.",
+    "There are just 2 ways to make 47:",
+    "Frame 7 10 + 10 + 7 strike + Frame 8 10 + 10 strike = 47",
+    "Frame 7 10 + 10 + 8 strike + Frame 8 10 + 9 strike = 47",
+    "A strike earns 10 plus the next two rolls.",
+    "So Ned's frame 9 is 7 then a spare, or 8 then 1.",
   ]
 }

@@ -50,7 +50,7 @@ view Reasoning(deduction: Deduction) {
   } else if coach.step is some(step) {
     <StepWorking step={step}/>
   } else {
-    <p>"Only one frame can be bowled with the marks that are there."</p>
+    <p>"Nothing else can go in this box, with the marks that the frame has."</p>
   }
   if coach.stage == coach.last_stage {
     <ul class="answers">
