@@ -34,7 +34,7 @@ pub live reading = @notes.laid_over(@sheet)
 pub live at_a_glance = Knowledge(@reading)
 pub live audit = Audit.of(@at_a_glance)
 
-pub live is_solved = @dealt.puzzle.is_solved_by(@reading)
+pub live is_solved = @dealt.puzzle.is_solved_by(@notes)
 pub live frames_left = @reading.lines.sum(line => line.cells.count(cell => cell.marks.has(none)))
 pub live hints_taken = @work.hints
 

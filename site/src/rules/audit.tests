@@ -47,7 +47,7 @@ test "a full sheet shows a problem exactly when a frame is wrong" {
         var notes = copy solved
         for box in boxes_in(bowler, at) { notes.write(box, mark_of(frame, at, box.ball)) }
         reading = notes.laid_over(puzzle.sheet)
-        expect (Audit.of(Knowledge(reading)).problem_count() == 0) == puzzle.is_solved_by(reading)
+        expect (Audit.of(Knowledge(reading)).problem_count() == 0) == puzzle.is_solved_by(notes)
       }
     }
   }

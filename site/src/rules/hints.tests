@@ -17,7 +17,7 @@ fn follow_hints(level: Level, number: Int) -> List<Int> {
     lengths.push(deduction.steps.size)
   }
 
-  expect puzzle.is_solved_by(notes.laid_over(puzzle.sheet))
+  expect puzzle.is_solved_by(notes)
   lengths
 }
 

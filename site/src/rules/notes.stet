@@ -79,9 +79,9 @@ fn Notes.fill(self, cell: Cell, bowler: Size, frame: FrameIndex) -> Cell {
   is_over = first == Mark.strike and frame < last_frame
   second = cell.marks[1]
     else if is_over { :unused } else { @ink(Box { bowler, frame, ball: 1 }, first) }
-  is_open = first is some(:pins(_)) and second is some(:pins(_))
+  is_done = frame < last_frame or (first is some(:pins(_)) and second is some(:pins(_)))
   third = cell.marks[2]
-    else if is_open { :unused } else { @ink(Box { bowler, frame, ball: 2 }, second) }
+    else if is_done { :unused } else { @ink(Box { bowler, frame, ball: 2 }, second) }
   Cell { marks: [first, second, third], total: cell.total }
 }
 

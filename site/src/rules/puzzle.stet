@@ -2,6 +2,7 @@
 import ./bowling { Game }
 import ./knowledge { Knowledge }
 import ./marks { Mark, mark_of }
+import ./notes { Notes }
 import ./sheet { Box, Sheet, Spot }
 
 pub type Puzzle { pub readonly team: List<Game>, pub readonly sheet: Sheet }
@@ -40,7 +41,33 @@ pub fn Puzzle.answer(self, box: Box) -> Mark {
   mark_of(@team[box.bowler].frames[box.frame], box.frame, box.ball)
 }
 
-// `reading` is the sheet with the player's ink on it.
-pub fn Puzzle.is_solved_by(self, reading: Sheet) -> Bool {
+// Whether a ball was rolled for this box, and its mark was washed away.
+pub spec fn Puzzle.needs(self, box: Box) -> Bool {
+  @sheet.has(box) and @sheet.mark(box) is none and @answer(box) != :unused
+}
+
+pub fn Puzzle.is_solved_by(self, notes: Notes) -> Bool {
+  // It's finished exactly when every box is filled, and the marks are those of the true games.
+  spec inked = notes.laid_over(@sheet)
+  claim result == (inked.is_full() and inked.fits(@team))
+
+  // Nobody who fills it with legal games that fit the evidence is told that it isn't finished.
+  claim every team: List<Game> {
+    if inked.is_full() and inked.fits(team) { result }
+  }
+
+  // Writing each lost roll in its box always finishes it, whatever else has been written.
+  claim if every box: Box {
+    if @needs(box) { notes.at(box).ink == @answer(box) }
+  } {
+    result
+  }
+
+  // It isn't finished while a lost roll has no ink.
+  claim every box: Box {
+    if @needs(box) and notes.at(box).ink is none { not result }
+  }
+
+  reading = notes.laid_over(@sheet)
   @sheet.boxes().all(box => reading.mark(box) == @answer(box))
 }

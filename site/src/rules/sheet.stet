@@ -1,6 +1,6 @@
 // A team's score sheet as evidence: whatever can still be read, and the pin machine's counts.
 import json { Json }
-import ./bowling { Frame, FrameIndex, Game, frame_count }
+import ./bowling { Frame, FrameIndex, Game, frame_count, last_frame }
 import ./marks { Ball, Mark, box_count, mark_of }
 
 // One of the small boxes that hold a roll.
@@ -94,12 +94,26 @@ pub fn Sheet.erase(edit self, spot: Spot) {
 
 pub fn Sheet.mark(self, box: Box) -> Mark? { @lines[box.bowler].cells[box.frame].marks[box.ball] }
 
+// Whether a box is one of those that are drawn on the sheet.
+pub spec fn Sheet.has(self, box: Box) -> Bool {
+  box.bowler < @lines.size and (box.ball < 2 or box.frame == last_frame)
+}
+
+// Whether no box is left to fill.
+pub spec fn Sheet.is_full(self) -> Bool {
+  every box: Box {
+    if @has(box) { @mark(box) is not none }
+  }
+}
+
 pub fn boxes_in(bowler: Size, frame: FrameIndex) -> List<Box> {
   List.filled_by(box_count(frame), ball => Box { bowler, frame, ball })
 }
 
 // Lists the boxes in reading order.
 pub fn Sheet.boxes(self) -> List<Box> {
+  claim every box: Box { result.has(box) == @has(box) }
+
   var boxes = List<Box>()
   for bowler in 0..@lines.size {
     for frame in 0..frame_count { boxes.append(boxes_in(bowler, frame)) }
