@@ -67,7 +67,7 @@ fn turn_to(next: Size) {
 
 fn ask() {
   found =
-    find_hint(play.dealt.puzzle, play.reading, pen.selected, shelf.id.level.most_ways) else return
+    find_hint(play.dealt.puzzle, play.notes, pen.selected, shelf.id.level.most_ways) else return
   box = subject_of(found)
   @asked = Asked { hint: found, reading: play.reading }
   play.count_hint()

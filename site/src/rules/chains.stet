@@ -14,6 +14,10 @@ pub data Chain { target: Place, clues: List<Clue> }
 
 // The empty boxes of one frame that are now settled.
 pub fn answers_at(known: Knowledge, place: Place) -> List<Answer> {
+  claim every answer in result {
+    known.sheet.has(answer.box) and known.sheet.mark(answer.box) is none
+  }
+
   claim every team: List<Game> {
     if known.sheet.fits(team) {
       every answer in result { answer.is_true(team) }
@@ -35,10 +39,18 @@ fn answer_for(known: Knowledge, box: Box) -> Answer? {
 }
 
 fn places(bowlers: Size) -> List<Place> {
-  List.filled_by(bowlers * frame_count, n => Place {
+  claim every place: Place { result.has(place) == (place.bowler < bowlers) }
+
+  all = List.filled_by(bowlers * frame_count, n => Place {
     bowler: n / frame_count,
     frame: n % frame_count,
   })
+
+  prove every place: Place {
+    if place.bowler < bowlers { all[place.bowler * frame_count + place.frame] == place }
+  }
+
+  all
 }
 
 pub fn answered_places(known: Knowledge) -> List<Place> {

@@ -5,6 +5,8 @@ import ./chains {
   reads,
 }
 import ./knowledge { Clue, Knowledge }
+import ./mistakes { find_mistake }
+import ./notes { Notes }
 import ./puzzle { Puzzle }
 import ./sheet { Box, Sheet }
 
@@ -17,20 +19,37 @@ pub data Deduction { subject: Box, steps: List<Step>, answers: List<Answer> }
 
 pub type Hint = mistake(Box) | deduction(Deduction)
 
-// `reading` is the sheet with the player's ink on it. There's no hint once that's solved.
-pub fn find_hint(puzzle: Puzzle, reading: Sheet, near: Box, most_ways: Int) -> Hint? {
-  // Right ink is never called a mistake.
-  claim if result is some(:mistake(box)) { is_wrong(puzzle, reading, box) }
+// There's no hint once the sheet is solved.
+pub fn find_hint(puzzle: Puzzle, notes: Notes, near: Box, most_ways: Int) -> Hint? {
+  // A hint points out a mistake exactly when some mark on the sheet isn't the true games'.
+  claim (result is some(:mistake(_))) == not notes.laid_over(puzzle.sheet).fits(puzzle.team)
+  claim if result is some(:mistake(box)) { find_mistake(puzzle, notes) == box }
+
+  // Whatever the ink, the marks that a hint offers are the true ones.
+  claim if result is some(:deduction(deduction)) {
+    deduction.fills_gaps_in(notes.laid_over(puzzle.sheet))
+      and every answer in deduction.answers { answer.is_true(puzzle.team) }
+  }
+
+  if find_mistake(puzzle, notes) is some(box) { return :mistake(box) }
+  :deduction(try deduce(notes.laid_over(puzzle.sheet), near, most_ways))
+}
+
+// Whether it has a mark for the box that it sets out to fill, and only for boxes that are empty.
+spec fn Deduction.fills_gaps_in(self, reading: Sheet) -> Bool {
+  (any answer in @answers { answer.box == @subject })
+    and every answer in @answers { reading.has(answer.box) and reading.mark(answer.box) is none }
+}
+
+// `reading` is the sheet with the player's ink on it.
+fn deduce(reading: Sheet, near: Box, most_ways: Int) -> Deduction? {
+  claim if result is some(deduction) { deduction.fills_gaps_in(reading) }
 
   // A deduction's marks are in every set of games that fits the sheet and the ink.
   claim every team: List<Game> {
-    if reading.fits(team) and result is some(:deduction(deduction)) {
+    if reading.fits(team) and result is some(deduction) {
       every answer in deduction.answers { answer.is_true(team) }
     }
-  }
-
-  if reading.boxes().first_where(box => is_wrong(puzzle, reading, box)) is some(box) {
-    return :mistake(box)
   }
 
   start = Knowledge(reading)
@@ -39,15 +58,12 @@ pub fn find_hint(puzzle: Puzzle, reading: Sheet, near: Box, most_ways: Int) -> H
 
   // A sum often settles the frames beside its target too, and shouldn't have to be done again.
   settled: List<Place> = if chain.clues.is_empty() { [chain.target] } else { answered_places(end) }
-  :deduction(Deduction {
-    subject: answers_at(end, chain.target)[0].box,
-    steps: steps_of(chain, start, settled, most_ways),
-    answers: settled.flat_map(place => answers_at(end, place)),
-  })
-}
-
-fn is_wrong(puzzle: Puzzle, reading: Sheet, box: Box) -> Bool {
-  reading.mark(box) is some(mark) and mark != puzzle.answer(box)
+  first = answers_at(end, chain.target)[0]
+  answers = settled.flat_map(place => answers_at(end, place))
+  prove chain.target.bowler < end.lines.size
+  prove settled.has(chain.target)
+  prove answers.has(first)
+  Deduction { subject: first.box, steps: steps_of(chain, start, settled, most_ways), answers }
 }
 
 fn steps_of(chain: Chain, start: Knowledge, settled: [Place], most_ways: Int) -> List<Step> {

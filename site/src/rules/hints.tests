@@ -9,7 +9,7 @@ const corner = Box { bowler: 0, frame: 0, ball: 0 }
 fn follow_hints(level: Level, number: Int) -> List<Int> {
   puzzle = deal(SheetId { level, number }).puzzle
   var notes = Notes {}, lengths = List<Int>()
-  while find_hint(puzzle, notes.laid_over(puzzle.sheet), corner, level.most_ways) is some(hint) {
+  while find_hint(puzzle, notes, corner, level.most_ways) is some(hint) {
     :deduction(deduction) = hint else panic("a hint wrote a wrong mark")
     expect not deduction.answers.is_empty()
     expect deduction.steps.all(step => not step.findings.is_empty())
@@ -36,7 +36,7 @@ test "hints go on from whichever right marks the player has found" {
       if rng.chance(0.4) and puzzle.answer(box) != :unused { notes.write(box, puzzle.answer(box)) }
     }
 
-    hint = find_hint(puzzle, notes.laid_over(puzzle.sheet), corner, Level.flood.most_ways)
+    hint = find_hint(puzzle, notes, corner, Level.flood.most_ways)
     some(:deduction(deduction)) = hint else panic("there's no deduction")
     expect deduction.answers.any(answer => answer.box == deduction.subject)
     expect deduction.answers.all(answer => answer.mark == puzzle.answer(answer.box))
@@ -48,12 +48,12 @@ test "a wrong strike is blamed, and not the box that it closes" {
   box = Box { bowler: 0, frame: 7, ball: 0 }
   var notes = solved_notes(puzzle)
   notes.write(box, :strike)
-  expect find_hint(puzzle, notes.laid_over(puzzle.sheet), corner, 2) == Hint.mistake(box)
+  expect find_hint(puzzle, notes, corner, 2) == Hint.mistake(box)
 }
 
 test "of two hints as short as each other, the nearer is given" {
   puzzle = deal(SheetId { level: :splash, number: 1 }).puzzle
   near = Box { bowler: 1, frame: 6, ball: 1 }
-  expect find_hint(puzzle, puzzle.sheet, near, 2) is some(:deduction(deduction))
+  expect find_hint(puzzle, Notes {}, near, 2) is some(:deduction(deduction))
     and deduction.answers == [Answer { box: near, mark: :pins(1) }]
 }

@@ -46,6 +46,21 @@ pub spec fn Puzzle.needs(self, box: Box) -> Bool {
   @sheet.has(box) and @sheet.mark(box) is none and @answer(box) != :unused
 }
 
+// Whether all the ink in the wet boxes is what was written there before the spill.
+pub spec fn Puzzle.agrees_with(self, notes: Notes) -> Bool {
+  every box: Box {
+    if @sheet.has(box) and @sheet.mark(box) is none and notes.at(box).ink is some(ink) {
+      ink == @answer(box)
+    }
+  }
+}
+
+// So whatever is proved of all the games that fit an inked sheet is true of the real ones.
+pub proof fn right_ink_fits(puzzle: Puzzle, notes: Notes) {
+  require puzzle.agrees_with(notes)
+  claim notes.laid_over(puzzle.sheet).fits(puzzle.team)
+}
+
 pub fn Puzzle.is_solved_by(self, notes: Notes) -> Bool {
   // It's finished exactly when every box is filled, and the marks are those of the true games.
   spec inked = notes.laid_over(@sheet)

@@ -113,6 +113,9 @@ pub fn boxes_in(bowler: Size, frame: FrameIndex) -> List<Box> {
 // Lists the boxes in reading order.
 pub fn Sheet.boxes(self) -> List<Box> {
   claim every box: Box { result.has(box) == @has(box) }
+  claim every i, box in result {
+    box.ball == 0 or (i > 0 and result[i - 1] == Box { ..box, ball: box.ball - 1 })
+  }
 
   var boxes = List<Box>()
   for bowler in 0..@lines.size {

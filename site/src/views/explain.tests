@@ -22,7 +22,7 @@ fn text_of(explanation: Explanation) -> Text {
 // Every step of every hint that it takes to solve a sheet, from these notes on.
 fn steps_to_solve(dealt: Deal, take notes: Notes, near: Box) -> List<Step> {
   var all = List<Step>()
-  while find_hint(dealt.puzzle, notes.laid_over(dealt.puzzle.sheet), near, dealt.id.level.most_ways)
+  while find_hint(dealt.puzzle, notes, near, dealt.id.level.most_ways)
       is some(:deduction(deduction)) {
     all.extend(deduction.steps)
     for answer in deduction.answers { notes.write(answer.box, answer.mark) }

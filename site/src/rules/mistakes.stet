@@ -1,0 +1,39 @@
+// Finds wrong ink by looking at the answers, which nothing else in a hint does.
+import ./notes { Notes }
+import ./puzzle { Puzzle }
+import ./sheet { Box }
+
+// Whether a lost roll has wrong ink. A spare may be written as the number that cleared the pins.
+spec fn is_miswritten(puzzle: Puzzle, notes: Notes, box: Box) -> Bool {
+  if not puzzle.needs(box) { return false }
+  ink = notes.at(box).ink else return false
+  frame = puzzle.team[box.bowler].frames[box.frame]
+  rolled = if box.ball == 1 { frame.second } else { frame.third }
+  ink != puzzle.answer(box) and not (puzzle.answer(box) == :spare and ink == :pins(rolled))
+}
+
+// Gives the first in reading order, since a wrong roll can change how the boxes after it read.
+pub fn find_mistake(puzzle: Puzzle, notes: Notes) -> Box? {
+  // There's a mistake exactly when some mark on the sheet isn't the true games'.
+  spec inked = notes.laid_over(puzzle.sheet)
+  claim (result is none) == inked.fits(puzzle.team)
+
+  // Right ink is never called a mistake, and wrong ink is never passed over.
+  claim if puzzle.agrees_with(notes) { result is none }
+  claim every box: Box {
+    if is_miswritten(puzzle, notes, box) { result is not none }
+  }
+
+  // The box that's blamed has the player's own wrong ink in it, so there's something to rub out.
+  claim if result is some(box) {
+    puzzle.sheet.has(box)
+      and puzzle.sheet.mark(box) is none
+      and notes.at(box).ink is some(ink)
+      and ink != puzzle.answer(box)
+      and inked.mark(box) != puzzle.answer(box)
+  }
+
+  reading = notes.laid_over(puzzle.sheet)
+  try reading.boxes()
+    .first_where(box => reading.mark(box) is some(mark) and mark != puzzle.answer(box))
+}
