@@ -61,11 +61,26 @@ pub fn judge_count(known: Knowledge, at: FrameIndex) -> Verdict {
   judge(Range { low: left.low - own.high, high: left.high - own.low }, 0)
 }
 
+// Whether each total that's there is the game's.
+pub spec fn are_true_totals(totals: [Int?], game: Game) -> Bool {
+  every at, total in totals { total is none or total == game.total_before(at + 1) }
+}
+
 // The totals that survived, and those that the ink now gives by adding on or taking back a frame.
 pub fn running_totals(line: Line, options: Options) -> List<Int?> {
+  claim result.size == frame_count
+  claim every at, cell in line.cells { cell.total is none or result[at] == cell.total }
+  claim every game: Game {
+    if line.fits(game) and options.allow(game) { are_true_totals(result, game) }
+  }
+
   scores = List.filled_by(frame_count, at => score_range(options, at)?.exact())
   var totals = line.cells.map(cell => cell.total)
   for at in 0..frame_count {
+    invariant every game: Game {
+      if line.fits(game) and options.allow(game) { are_true_totals(totals, game) }
+    }
+
     before = if at == 0 { some(0) } else { totals[at - 1] }
     if totals[at] is none and before is some(total) and scores[at] is some(score) {
       totals[at] = total + score
@@ -73,6 +88,10 @@ pub fn running_totals(line: Line, options: Options) -> List<Int?> {
   }
 
   for at in reverse 1..frame_count {
+    invariant every game: Game {
+      if line.fits(game) and options.allow(game) { are_true_totals(totals, game) }
+    }
+
     if totals[at - 1] is none
         and totals[at] is some(total)
         and scores[at] is some(score)
@@ -94,7 +113,22 @@ pub data LineAudit {
 
 pub data Audit { lines: List<LineAudit>, counts: List<Verdict> }
 
+spec fn LineAudit.is_clean(self) -> Bool {
+  @illegal_frames.is_empty() and every verdict in @verdicts { verdict != :wrong }
+}
+
+// Whether nothing on the sheet is in red.
+pub spec fn Audit.is_clean(self) -> Bool {
+  (every verdict in @counts { verdict != :wrong }) and every line in @lines { line.is_clean() }
+}
+
 fn audit_line(line: Line, options: Options) -> LineAudit {
+  claim every game: Game {
+    if line.fits(game) and options.allow(game) {
+      result.is_clean() and are_true_totals(result.totals, game)
+    }
+  }
+
   var verdicts = List.filled(frame_count, Verdict.unsettled)
   for span in spans_of(line) { verdicts[span.end - 1] = judge_span(line, options, span) }
   LineAudit {
@@ -107,6 +141,14 @@ fn audit_line(line: Line, options: Options) -> LineAudit {
 }
 
 pub fn Audit.of(known: Knowledge) -> Audit {
+  // While some games fit the marks, nothing is in red, and each total that's shown is theirs.
+  claim every team: List<Game> {
+    if known.sheet.fits(team) {
+      result.is_clean()
+        and every bowler, game in team { are_true_totals(result.lines[bowler].totals, game) }
+    }
+  }
+
   Audit {
     lines: List.filled_by(
       known.lines.size,
@@ -117,6 +159,8 @@ pub fn Audit.of(known: Knowledge) -> Audit {
 }
 
 pub fn Audit.problem_count(self) -> Int {
+  claim (result == 0) == @is_clean()
+
   @counts.count(verdict => verdict == :wrong) + @lines.sum(
     line => line.illegal_frames.size + line.verdicts.count(verdict => verdict == :wrong)
   )

@@ -1,4 +1,5 @@
 // A soggy sheet, together with the games that were on it.
+import ./audit { Audit, are_true_totals }
 import ./bowling { Game }
 import ./knowledge { Knowledge }
 import ./marks { Mark, mark_of }
@@ -55,10 +56,14 @@ pub spec fn Puzzle.agrees_with(self, notes: Notes) -> Bool {
   }
 }
 
-// So whatever is proved of all the games that fit an inked sheet is true of the real ones.
-pub proof fn right_ink_fits(puzzle: Puzzle, notes: Notes) {
+// While the ink is right, nothing is in red, and the totals that fill themselves in are true.
+pub proof fn right_ink_gives_true_totals(puzzle: Puzzle, notes: Notes) {
   require puzzle.agrees_with(notes)
+
+  spec audit = Audit.of(Knowledge(notes.laid_over(puzzle.sheet)))
   claim notes.laid_over(puzzle.sheet).fits(puzzle.team)
+  claim audit.is_clean()
+  claim every bowler, game in puzzle.team { are_true_totals(audit.lines[bowler].totals, game) }
 }
 
 pub fn Puzzle.is_solved_by(self, notes: Notes) -> Bool {
