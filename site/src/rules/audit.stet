@@ -1,6 +1,6 @@
 // Checks the player's ink against the evidence. It never looks at the answers.
 import ./bowling { FrameIndex, Game, frame_count }
-import ./counts { pins_left }
+import ./counts { all_allow, all_are_just, pins_left }
 import ./knowledge { Knowledge }
 import ./options { Options, Range }
 import ./sheet { Line }
@@ -12,6 +12,10 @@ pub type Verdict = unsettled | right | wrong
 pub fn score_range(options: Options, at: FrameIndex) -> Range? {
   claim every game: Game {
     if options.allow(game) { result is some(range) and range.has(game.score(at)) }
+  }
+
+  claim every game: Game {
+    if options.are_just(game) { result is some(range) and range.low == range.high }
   }
 
   points = possible_scorings(options, at).map(scoring => Int(scoring.points()))
@@ -29,6 +33,16 @@ pub fn judge_span(line: Line, options: Options, span: Span) -> Verdict {
     if line.fits(game) and options.allow(game) { result != :wrong }
   }
 
+  // A tick means that the total adds up, however the boxes that are left get filled.
+  claim every game: Game {
+    if options.allow(game) and result == :right { span.points(line) == span.points_in(game) }
+  }
+
+  // Once the line is filled in, there's always a verdict.
+  claim every game: Game {
+    if options.are_just(game) and span.points(line) is not none { result != :unsettled }
+  }
+
   points = span.points(line) else return :unsettled
   var low = 0, high = 0
   for at in span.from..span.end {
@@ -36,6 +50,10 @@ pub fn judge_span(line: Line, options: Options, span: Span) -> Verdict {
       if options.allow(game) {
         low <= game.total_before(at) - game.total_before(span.from) <= high
       }
+    }
+
+    invariant every game: Game {
+      if options.are_just(game) { low == high }
     }
 
     score = score_range(options, at) else return :unsettled
@@ -49,6 +67,16 @@ pub fn judge_span(line: Line, options: Options, span: Span) -> Verdict {
 pub fn judge_count(known: Knowledge, at: FrameIndex) -> Verdict {
   claim every team: List<Game> {
     if known.sheet.fits(team) { result != :wrong }
+  }
+
+  claim every team: List<Game> {
+    if all_allow(known.lines, team) and result == :right {
+      known.sheet.counts[at] == team.sum(game => game.frames[at].pins())
+    }
+  }
+
+  claim every team: List<Game> {
+    if all_are_just(known.lines, team) and not team.is_empty() { result != :unsettled }
   }
 
   if known.lines.is_empty() or known.lines.any(line => line.frames[at].is_empty()) {
@@ -74,11 +102,24 @@ pub fn running_totals(line: Line, options: Options) -> List<Int?> {
     if line.fits(game) and options.allow(game) { are_true_totals(result, game) }
   }
 
+  // Once the line is filled in, no total is missing.
+  claim every game: Game {
+    if options.are_just(game) {
+      every total in result { total is not none }
+    }
+  }
+
   scores = List.filled_by(frame_count, at => score_range(options, at)?.exact())
   var totals = line.cells.map(cell => cell.total)
   for at in 0..frame_count {
     invariant every game: Game {
       if line.fits(game) and options.allow(game) { are_true_totals(totals, game) }
+    }
+
+    invariant every game: Game {
+      if options.are_just(game) {
+        every earlier in 0..at { totals[earlier] is not none }
+      }
     }
 
     before = if at == 0 { some(0) } else { totals[at - 1] }

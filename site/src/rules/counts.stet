@@ -6,13 +6,21 @@ pub spec fn all_allow(lines: [Options], team: [Game]) -> Bool {
   lines.size == team.size and every bowler in 0..team.size { lines[bowler].allow(team[bowler]) }
 }
 
+pub spec fn all_are_just(lines: [Options], team: [Game]) -> Bool {
+  lines.size == team.size and every bowler in 0..team.size { lines[bowler].are_just(team[bowler]) }
+}
+
 // How many of the counted pins the teammates leave for one bowler.
 pub fn pins_left(lines: [Options], bowler: Size, at: FrameIndex, count: Int) -> Range {
   require bowler < lines.size
   claim every team: List<Game> {
-    if all_allow(lines, team) and count == team.sum(game => game.frames[at].pins()) {
-      result.has(team[bowler].frames[at].pins())
+    if all_allow(lines, team) {
+      result.has(count - team.sum(game => game.frames[at].pins()) + team[bowler].frames[at].pins())
     }
+  }
+
+  claim every team: List<Game> {
+    if all_are_just(lines, team) { result.low == result.high }
   }
 
   var low = count, high = count
@@ -22,6 +30,10 @@ pub fn pins_left(lines: [Options], bowler: Size, at: FrameIndex, count: Int) -> 
         own = if bowler < mate { team[bowler].frames[at].pins() } else { 0 }
         low <= count - team[..mate].sum(game => game.frames[at].pins()) + own <= high
       }
+    }
+
+    invariant every team: List<Game> {
+      if all_are_just(lines, team) { low == high }
     }
 
     if mate == bowler { continue }

@@ -24,6 +24,13 @@ pub spec fn Options.allow(self, game: Game) -> Bool {
   every at in 0..frame_count { @frames[at].has(game.frames[at]) }
 }
 
+// Whether this game is the only one left.
+pub spec fn Options.are_just(self, game: Game) -> Bool {
+  @allow(game) and every at in 0..frame_count {
+    every frame in @frames[at] { frame == game.frames[at] }
+  }
+}
+
 fn frames_matching(cell: Cell, at: FrameIndex) -> List<Frame> {
   claim every frame: Frame {
     result.has(frame) == (frame.is_legal(at) and cell.matches(frame, at))
@@ -53,10 +60,15 @@ pub fn Range.exact(self) -> Int? {
 // The fewest and the most pins that may have fallen in a frame.
 pub fn Options.pins(self, at: FrameIndex) -> Range {
   claim every frame in @frames[at] { result.has(frame.pins()) }
+  claim @frames[at].is_empty() or any frame in @frames[at] { frame.pins() == result.low }
+  claim @frames[at].is_empty() or any frame in @frames[at] { frame.pins() == result.high }
   claim 0 <= result.low <= 30 and 0 <= result.high <= 30
 
   var low = 30, high = 0
   for frame in @frames[at] {
+    invariant low == 30 or any seen in @frames[at] { seen.pins() == low }
+    invariant high == 0 or any seen in @frames[at] { seen.pins() == high }
+
     low = min(low, frame.pins())
     high = max(high, frame.pins())
   }

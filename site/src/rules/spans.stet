@@ -69,6 +69,12 @@ pub fn possible_scorings(options: Options, at: FrameIndex) -> List<Scoring> {
     if options.allow(game) { result.has(scoring_of(game, at)) }
   }
 
+  claim every game: Game {
+    if options.are_just(game) {
+      every scoring in result { scoring.points() == game.score(at) }
+    }
+  }
+
   start = Way { from: at }
   prove every game: Game {
     if options.allow(game) { start.can_take(scoring_of(game, at), at, options) }
