@@ -163,6 +163,29 @@ pub spec fn Audit.is_clean(self) -> Bool {
   (every verdict in @counts { verdict != :wrong }) and every line in @lines { line.is_clean() }
 }
 
+pub spec fn has_totals_of(line: Line, game: Game, end: Int) -> Bool {
+  every at, cell in line.cells {
+    at >= end or cell.total is none or cell.total == game.total_before(at + 1)
+  }
+}
+
+spec fn adds_up(span: Span, line: Line, game: Game) -> Bool {
+  line.total_before(span.from) is some(before)
+    and line.total_before(span.end) is some(after)
+    and after - before == span.points_in(game)
+}
+
+proof fn totals_follow_from_spans(line: Line, spans: [Span], game: Game, end: Int) {
+  require 0 <= end <= frame_count, every span in spans { adds_up(span, line, game) }
+  require every at, cell in line.cells {
+    cell.total is none or any span in spans { span.end == at + 1 }
+  }
+
+  claim has_totals_of(line, game, end)
+
+  if end > 0 { totals_follow_from_spans(line, spans, game, end - 1) }
+}
+
 fn audit_line(line: Line, options: Options) -> LineAudit {
   claim every game: Game {
     if line.fits(game) and options.allow(game) {
@@ -170,8 +193,45 @@ fn audit_line(line: Line, options: Options) -> LineAudit {
     }
   }
 
+  claim every at in 0..frame_count {
+    result.illegal_frames.has(at) == options.frames[at].is_empty()
+  }
+
+  // Each span's verdict is at its last total, and a lost total has none.
+  claim result.verdicts.size == frame_count
+  claim every span in spans_of(line) {
+    result.verdicts[span.end - 1] == judge_span(line, options, span)
+  }
+
+  claim every at, cell in line.cells { cell.total is not none or result.verdicts[at] == :unsettled }
+
+  // A line that's filled in can't miss a total without something in red.
+  claim every game: Game {
+    if options.are_just(game) and result.is_clean() { has_totals_of(line, game, frame_count) }
+  }
+
   var verdicts = List.filled(frame_count, Verdict.unsettled)
-  for span in spans_of(line) { verdicts[span.end - 1] = judge_span(line, options, span) }
+  spans = spans_of(line)
+  for i, span in spans {
+    invariant every done in spans[..i] { verdicts[done.end - 1] == judge_span(line, options, done) }
+
+    invariant every game: Game {
+      every done in spans[..i] {
+        if options.are_just(game) and verdicts[done.end - 1] != :wrong { adds_up(done, line, game) }
+      }
+    }
+
+    verdicts[span.end - 1] = judge_span(line, options, span)
+  }
+
+  prove every game: Game {
+    if options.are_just(game) and not verdicts.has(:wrong) {
+      has_totals_of(line, game, frame_count)
+    }
+  } by {
+    totals_follow_from_spans(line, spans, game, frame_count)
+  }
+
   LineAudit {
     illegal_frames: List
       .filled_by(frame_count, at => at)
@@ -189,6 +249,24 @@ pub fn Audit.of(known: Knowledge) -> Audit {
         and every bowler, game in team { are_true_totals(result.lines[bowler].totals, game) }
     }
   }
+
+  // If the marks leave just these games, and nothing is in red, every total and count is theirs.
+  claim every team: List<Game> {
+    if all_are_just(known.lines, team) and not team.is_empty() and result.is_clean() {
+      (every bowler, game in team { has_totals_of(known.sheet.lines[bowler], game, frame_count) })
+        and every at in 0..frame_count {
+          known.sheet.counts[at] == team.sum(game => game.frames[at].pins())
+        }
+    }
+  }
+
+  claim every bowler, options in known.lines {
+    every at in 0..frame_count {
+      result.lines[bowler].illegal_frames.has(at) == options.frames[at].is_empty()
+    }
+  }
+
+  claim result.lines.size == known.lines.size
 
   Audit {
     lines: List.filled_by(

@@ -31,6 +31,7 @@ pub type Knowledge { pub readonly sheet: Sheet, pub readonly lines: List<Options
 
 pub fn Knowledge.new(sheet: Sheet) -> Knowledge {
   claim result.sheet == sheet
+  claim every bowler, line in sheet.lines { result.lines[bowler].mirror(line) }
 
   Knowledge { sheet, lines: sheet.lines.map(line => Options.of(line)) }
 }

@@ -39,8 +39,19 @@ fn frames_matching(cell: Cell, at: FrameIndex) -> List<Frame> {
   legal_at(at).filter(frame => cell.matches(frame, at))
 }
 
+// Whether these are all the legal frames that would be written with the line's marks, and no
+// others.
+pub spec fn Options.mirror(self, line: Line) -> Bool {
+  every at, cell in line.cells {
+    every frame: Frame {
+      @frames[at].has(frame) == (frame.is_legal(at) and cell.matches(frame, at))
+    }
+  }
+}
+
 // What the marks on a line leave open, before any sum is done.
 pub fn Options.of(line: Line) -> Options {
+  claim result.mirror(line)
   claim every game: Game {
     if line.fits(game) { result.allow(game) }
   }

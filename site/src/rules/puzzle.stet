@@ -1,8 +1,7 @@
 // A soggy sheet, together with the games that were on it.
-import ./audit { Audit, are_true_totals }
-import ./bowling { Game }
+import ./bowling { Game, frame_count }
 import ./knowledge { Knowledge }
-import ./marks { Mark, mark_of }
+import ./marks { Mark, box_count, mark_of }
 import ./notes { Notes }
 import ./sheet { Box, Sheet, Spot }
 
@@ -56,16 +55,6 @@ pub spec fn Puzzle.agrees_with(self, notes: Notes) -> Bool {
   }
 }
 
-// While the ink is right, nothing is in red, and the totals that fill themselves in are true.
-pub proof fn right_ink_gives_true_totals(puzzle: Puzzle, notes: Notes) {
-  require puzzle.agrees_with(notes)
-
-  spec audit = Audit.of(Knowledge(notes.laid_over(puzzle.sheet)))
-  claim notes.laid_over(puzzle.sheet).fits(puzzle.team)
-  claim audit.is_clean()
-  claim every bowler, game in puzzle.team { are_true_totals(audit.lines[bowler].totals, game) }
-}
-
 pub fn Puzzle.is_solved_by(self, notes: Notes) -> Bool {
   // It's finished exactly when every box is filled, and the marks are those of the true games.
   spec inked = notes.laid_over(@sheet)
@@ -89,5 +78,30 @@ pub fn Puzzle.is_solved_by(self, notes: Notes) -> Bool {
   }
 
   reading = notes.laid_over(@sheet)
-  @sheet.boxes().all(box => reading.mark(box) == @answer(box))
+  is_solved = @sheet.boxes().all(box => reading.mark(box) == @answer(box))
+  prove every bowler, line in reading.lines {
+    if is_solved { line.is_full() and line.fits(@team[bowler]) }
+  } by {
+    right_marks_fill_the_line(self, reading, bowler)
+  }
+
+  is_solved
+}
+
+// This is a lemma of its own only because that's much quicker to prove.
+proof fn right_marks_fill_the_line(puzzle: Puzzle, reading: Sheet, bowler: Size) {
+  require bowler < reading.lines.size, reading.lines.size == puzzle.team.size
+  require every box: Box {
+    if puzzle.sheet.has(box) { reading.mark(box) == puzzle.answer(box) }
+  }
+
+  claim every frame, cell in reading.lines[bowler].cells {
+    every ball in 0..box_count(frame) {
+      cell.marks[ball] == mark_of(puzzle.team[bowler].frames[frame], frame, ball)
+    }
+  }
+
+  prove every frame in 0..frame_count {
+    every ball in 0..box_count(frame) { puzzle.sheet.has(Box { bowler, frame, ball }) }
+  }
 }

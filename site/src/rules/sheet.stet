@@ -99,11 +99,17 @@ pub spec fn Sheet.has(self, box: Box) -> Bool {
   box.bowler < @lines.size and (box.ball < 2 or box.frame == last_frame)
 }
 
+pub spec fn Line.is_full(self) -> Bool {
+  every at, cell in @cells {
+    cell.marks[0] is not none
+      and cell.marks[1] is not none
+      and (at < last_frame or cell.marks[2] is not none)
+  }
+}
+
 // Whether no box is left to fill.
 pub spec fn Sheet.is_full(self) -> Bool {
-  every box: Box {
-    if @has(box) { @mark(box) is not none }
-  }
+  every line in @lines { line.is_full() }
 }
 
 pub fn boxes_in(bowler: Size, frame: FrameIndex) -> List<Box> {

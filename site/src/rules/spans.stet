@@ -12,6 +12,19 @@ pub fn Span.reach(self) -> Int { min(@end + 2, frame_count) }
 
 // Lists the stretches between one surviving total and the next.
 pub fn spans_of(line: Line) -> List<Span> {
+  claim every span in result {
+    (span.from == 0 or line.cells[span.from - 1].total is not none)
+      and line.cells[span.end - 1].total is not none
+  }
+
+  claim every at, cell in line.cells {
+    cell.total is none or any span in result { span.end == at + 1 }
+  }
+
+  claim every later in 0..result.size {
+    every earlier in 0..later { result[earlier].end <= result[later].from }
+  }
+
   var spans = List<Span>(), from = 0
   for at, cell in line.cells {
     if cell.total is none { continue }
