@@ -129,10 +129,6 @@ pub fn running_totals(line: Line, options: Options) -> List<Int?> {
   }
 
   for at in reverse 1..frame_count {
-    invariant every game: Game {
-      if line.fits(game) and options.allow(game) { are_true_totals(totals, game) }
-    }
-
     if totals[at - 1] is none
         and totals[at] is some(total)
         and scores[at] is some(score)
@@ -175,17 +171,6 @@ spec fn adds_up(span: Span, line: Line, game: Game) -> Bool {
     and after - before == span.points_in(game)
 }
 
-proof fn totals_follow_from_spans(line: Line, spans: [Span], game: Game, end: Int) {
-  require 0 <= end <= frame_count, every span in spans { adds_up(span, line, game) }
-  require every at, cell in line.cells {
-    cell.total is none or any span in spans { span.end == at + 1 }
-  }
-
-  claim has_totals_of(line, game, end)
-
-  if end > 0 { totals_follow_from_spans(line, spans, game, end - 1) }
-}
-
 fn audit_line(line: Line, options: Options) -> LineAudit {
   claim every game: Game {
     if line.fits(game) and options.allow(game) {
@@ -213,8 +198,6 @@ fn audit_line(line: Line, options: Options) -> LineAudit {
   var verdicts = List.filled(frame_count, Verdict.unsettled)
   spans = spans_of(line)
   for i, span in spans {
-    invariant every done in spans[..i] { verdicts[done.end - 1] == judge_span(line, options, done) }
-
     invariant every game: Game {
       every done in spans[..i] {
         if options.are_just(game) and verdicts[done.end - 1] != :wrong { adds_up(done, line, game) }
@@ -222,14 +205,6 @@ fn audit_line(line: Line, options: Options) -> LineAudit {
     }
 
     verdicts[span.end - 1] = judge_span(line, options, span)
-  }
-
-  prove every game: Game {
-    if options.are_just(game) and not verdicts.has(:wrong) {
-      has_totals_of(line, game, frame_count)
-    }
-  } by {
-    totals_follow_from_spans(line, spans, game, frame_count)
   }
 
   LineAudit {

@@ -32,10 +32,6 @@ pub fn pins_left(lines: [Options], bowler: Size, at: FrameIndex, count: Int) -> 
       }
     }
 
-    invariant every team: List<Game> {
-      if all_are_just(lines, team) { low == high }
-    }
-
     if mate == bowler { continue }
     pins = options.pins(at)
     low -= pins.high

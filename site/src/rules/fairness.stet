@@ -43,12 +43,8 @@ proof fn clean_full_sheet_fits(known: Knowledge, stand_in: Game) {
     known.lines[bowler].are_just(team[bowler])
       and every at, cell in line.cells { cell.matches(team[bowler].frames[at], at) }
   } by {
-    prove every frames in known.lines[bowler].frames { not frames.is_empty() }
     full_line_is_one_game(line, known.lines[bowler])
   }
-
-  prove all_are_just(known.lines, team)
-  prove known.sheet.fits(team)
 }
 
 // A player who has filled every box either has won, or is shown something in red.

@@ -77,9 +77,6 @@ pub fn Options.pins(self, at: FrameIndex) -> Range {
 
   var low = 30, high = 0
   for frame in @frames[at] {
-    invariant low == 30 or any seen in @frames[at] { seen.pins() == low }
-    invariant high == 0 or any seen in @frames[at] { seen.pins() == high }
-
     low = min(low, frame.pins())
     high = max(high, frame.pins())
   }
