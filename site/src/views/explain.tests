@@ -4,6 +4,7 @@ import ../rules/hints { find_hint }
 import ../rules/knowledge { Clue, Knowledge }
 import ../rules/chains { after_learning, narrowed_places }
 import ../rules/notes { Notes }
+import ../rules/options { Options }
 import ../rules/samples { line }
 import ../rules/sheet { Box, Sheet }
 import ./skeptic { expect_true, is_true_of, read_remark, rolls_of }
@@ -99,6 +100,20 @@ fn expect_known(sentences: [Text], known: Knowledge, dealt: Deal) {
   }
 }
 
+// A reader who knows only the premises that are printed should find no more ways than are listed.
+fn expect_enough_premises(explanation: Explanation, step: Step, dealt: Deal) {
+  :totals(_, span) = step.clue else return
+  var told = Options.of(line("??"))
+  for sentence in explanation.premises {
+    remark = read_remark(sentence, dealt)
+    told.frames[remark.number - 1].retain(
+      frame => is_true_of(remark.phrase, rolls_of(frame, remark.number))
+    )
+  }
+
+  expect ways_to_score(explanation.total, span, told)?.size == explanation.sums.size
+}
+
 fn expect_true_hints(dealt: Deal, notes: Notes, near: Box) {
   steps = steps_to_solve(dealt, notes, near)
   expect not steps.is_empty()
@@ -107,6 +122,7 @@ fn expect_true_hints(dealt: Deal, notes: Notes, near: Box) {
     expect_true(explanation, dealt)
     expect_known(explanation.premises, step.before, dealt)
     expect_known(explanation.conclusions, step.after, dealt)
+    expect_enough_premises(explanation, step, dealt)
   }
 }
 
