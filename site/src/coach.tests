@@ -1,5 +1,10 @@
 import test_tabs { BrowserTab, css, open_tab }
-import ./reading { arrows, box, drawn_line, penciled, selected, write }
+import ./reading { arrows, box, drawn_line, open_with, penciled, selected, write }
+import ./rules/deal { SheetId, deal }
+import ./rules/hints { Deduction }
+import ./rules/notes { Notes }
+import ./views/explain { explain }
+import ./views/words { spoken }
 
 with test_tabs
 
@@ -38,6 +43,16 @@ test "wrong ink is pointed out before anything is deduced from it" {
     and selected(tab) == "box-0-7-0"
   tab.click("Rub it out")
   expect drawn_line(tab, 0).contains("??=114")
+}
+
+test "it's the wrong ink that's rubbed out, wherever the player has moved since" {
+  tab = open_tab("/")
+  write(tab, 1, 0, 1, "/")
+  write(tab, 0, 7, 0, "5")
+  tab.click("Hint")
+  tab.click(box(1, 0, 1))
+  tab.click("Rub it out")
+  expect drawn_line(tab, 0).contains("??=114") and drawn_line(tab, 1).starts_with("6/=20")
 }
 
 test "a hint stays open for pencil marks, and goes with new ink, Escape or another sheet" {
@@ -143,4 +158,62 @@ test "a total that can be made in two ways shows both" {
     "A strike earns 10 plus the next two rolls.",
     "So Ned's frame 9 is 7 then a spare, or 8 then 1.",
   ]
+}
+
+const corner = Box { bowler: 0, frame: 0, ball: 0 }
+
+// Follows a sheet's hints up to the first that's wanted, and gives the work so far with that hint.
+fn play_until(id: SheetId, is_wanted: fn(Deduction) -> Bool) -> (Notes, Deduction) {
+  puzzle = deal(id).puzzle
+  var notes = Notes {}
+  loop {
+    some(:deduction(next)) =
+      find_hint(puzzle, notes, corner, id.level.most_ways) else panic("the sheet has no such hint")
+    if is_wanted(next) { return (notes, next) }
+    for answer in next.answers { notes.write(answer.box, answer.mark) }
+  }
+}
+
+// explain.tests holds each explanation against the games. This is the rest of the way to the
+// player.
+test "the page shows all of each step of a long hint, and writes all of its marks" {
+  id = SheetId { level: :flood, number: 1 }
+  names = deal(id).names
+  (notes, deduction) = play_until(
+    id,
+    next => next.steps.size >= 3
+      and next.answers.size >= 3
+      and next.steps.any(one => explain(one, names).premises.size >= 2),
+  )
+  tab = open_with(id, notes)
+  tab.click(box(0, 0, 0))
+  tab.click("Hint")
+  expect hint_words(tab)[1].starts_with("It takes {deduction.steps.size} steps.")
+  for one in deduction.steps {
+    tab.press("h")
+    working = explain(one, names)
+    paragraphs: List<Text> = [
+      working.evidence,
+      working.premises.join(" "),
+      working.reasoning,
+      working.rules,
+      "So {working.conclusions.join(" ")}",
+    ]
+    expect tab.texts(css(".hint p")) == paragraphs.filter(words => not words.is_empty())
+    expect tab.texts(css(".hint .term b"))
+      == working.sums.flat_map(terms => terms.map(term => term.figure))
+    lit = match one.clue {
+      :totals(bowler, span) => "data-total=\"{bowler}-{span.end - 1}\""
+      :count(_, frame) => "data-count=\"{frame}\""
+    }
+
+    expect tab.count(css(".highlights [{lit}]")) == 1
+  }
+
+  expect tab.count(css(".answers li")) == deduction.answers.size
+  tab.click("Write it in")
+  for answer in deduction.answers {
+    label = tab.attribute(box(answer.box.bowler, answer.box.frame, answer.box.ball), "aria-label")
+    expect label?.ends_with(": {spoken(answer.mark)}") == true
+  }
 }

@@ -1,5 +1,8 @@
 // Reads the sheet back from what the page has drawn.
-import test_tabs { BrowserTab, css }
+import json
+import test_tabs { BrowserTab, css, open_tab }
+import ./rules/deal { SheetId }
+import ./rules/notes { Notes }
 
 // Boxes are counted from 0 here, as in the code.
 pub fn box(bowler: Int, frame: Int, ball: Int) -> Text { css("#box-{bowler}-{frame}-{ball}") }
@@ -36,6 +39,15 @@ pub fn penciled(tab: BrowserTab, bowler: Int, frame: Int, ball: Int) -> Text {
 }
 
 pub fn selected(tab: BrowserTab) -> Text? { tab.attribute(css(".roll[aria-current=true]"), "id") }
+
+// Opens a sheet that already has this work on it.
+pub fn open_with(id: SheetId, notes: Notes) -> BrowserTab {
+  tab = open_tab("/")
+  work = "\{\"sheets\":\{\"{id.text()}\":\{\"notes\":{json.encode(notes)}\}\}\}"
+  tab.store(:local, "soggy-bowling/work", work)
+  tab.visit("/?sheet={id.text()}")
+  tab
+}
 
 // Clicks a box, and presses a key.
 pub fn write(tab: BrowserTab, bowler: Int, frame: Int, ball: Int, key: Str) {
