@@ -39,6 +39,25 @@ test "the help opens and closes, and keys don't reach the sheet behind it" {
   expect drawn_line(tab, 0).starts_with("7?")
 }
 
+test "the page teaches the bonus rules as the brief gives them" {
+  tab = open_tab("/")
+  expect tab.texts(css(".welcome dt, .welcome dd"))[..4] == [
+    "X",
+    "A strike earns 10 plus the next two rolls.",
+    "/",
+    "A spare earns 10 plus the next roll.",
+  ]
+  tab.click("How to play")
+  for rule in [
+    "A spare (/) clears them in two rolls, and earns 10 plus the next roll.",
+    "A strike (X) clears them in one, and earns 10 plus the next two rolls.",
+    "In frame 10, a strike or a spare gets three rolls in all",
+    "So it's a strike, and frame 2 is 3 then 4.",
+  ] {
+    expect tab.has_text(css(".help"), rule)
+  }
+}
+
 test "the largest sheet and its hints fit a phone, with the keypad in reach" {
   tab = open_tab("/?sheet=flood-4")
   tab.resize(360, 700)

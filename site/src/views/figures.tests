@@ -20,6 +20,7 @@ test "a lost total is written in once the bonus roll is known" {
   expect drawn_line(tab, 0).starts_with("7-=7 3/ ??=46")
   write(tab, 0, 2, 0, "x")
   expect drawn_line(tab, 0).starts_with("7-=7 3/=27 X=46")
+  expect ids(tab, ".worked-out") == ["total-0-1"]
 }
 
 test "more than ten pins in a frame is shown in that frame" {
@@ -29,4 +30,28 @@ test "more than ten pins in a frame is shown in that frame" {
   expect tab.attribute(box(0, 0, 1), "aria-label")?.ends_with("8, which can't be bowled") == true
   tab.press("backspace")
   expect tab.count(css(".illegal")) == 0
+}
+
+test "an illegal frame is shown on its own bowler's line" {
+  tab = open_tab("/")
+  write(tab, 1, 0, 1, "5")
+  expect ids(tab, ".illegal") == ["box-1-0-1"]
+}
+
+test "a tick and a cross look and read differently" {
+  tab = open_tab("/")
+  write(tab, 0, 0, 1, "-")
+  write(tab, 1, 0, 1, "1")
+  expect ["total-0-0", "total-1-0", "count-0"].map(id => tab.attribute(css("#{id}"), "aria-label"))
+    == [
+      "Lou's total after frame 1: 7, which adds up",
+      "Ned's total after frame 1: 20, which doesn't add up",
+      "The team knocked down 17 pins in frame 1, which doesn't add up",
+    ]
+
+  // A tick is one stroke, and a cross is two.
+  strokes = ["total-0-0", "total-1-0"].map(
+    id => tab.attribute(css("#{id} .sign path"), "d")?.bytes.count(letter => letter == 'M')
+  )
+  expect strokes == [1, 2]
 }

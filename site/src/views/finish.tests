@@ -1,5 +1,7 @@
 import test_tabs { BrowserTab, css, open_tab }
-import ../reading { drawn_line, ids, write }
+import ../reading { drawn_line, ids, open_with, write }
+import ../rules/deal { deal }
+import ../rules/samples { solved_notes }
 
 with test_tabs
 
@@ -38,6 +40,13 @@ test "a full sheet with one wrong mark isn't finished, and says where to look" {
   for key in ["h", "h", "7"] { tab.press(key) }
   tab.reload()
   expect tab.texts(css("#summary")) == ["Bowl Weevils scored 299. You took 1 hint."]
+}
+
+test "the sheet after the last is the first" {
+  id = SheetId { level: :spill, number: 999_999 }
+  tab = open_with(id, solved_notes(deal(id).puzzle))
+  tab.click("Spill another")
+  expect tab.address() == "/?sheet=spill-1"
 }
 
 test "hints alone finish the hardest level, and the best score is listed first" {

@@ -24,6 +24,19 @@ test "the sums follow the selected frame and the ink" {
   ]
 }
 
+test "the sums and their verdicts are the selected bowler's and frame's" {
+  tab = open_tab("/")
+  write(tab, 1, 6, 1, "2")
+  expect sum(tab, "totals-sum")
+    == ["Frame 7 scored 102 − 95 = 7. Your marks can't make that.", "Frame 7 8 open: 6 + 2 = 7"]
+  for ball, key in ["9", "/", "7"] { write(tab, 0, 9, ball, key) }
+  expect sum(tab, "totals-sum")
+    == ["Frame 10 scored 150 − 133 = 17. That adds up.", "Frame 10 17 9 + 1 + 7 = 17"]
+  for ball, key in ["x", "3", "4"] { write(tab, 1, 9, ball, key) }
+  expect sum(tab, "count-sum")
+    == ["The team knocked down 34 pins in frame 10. That adds up.", "Lou 17 + Ned 17 = 34"]
+}
+
 test "a frame past the last total says so" {
   tab = open_tab("/")
   tab.click(box(1, 9, 0))
