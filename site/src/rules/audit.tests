@@ -25,6 +25,7 @@ test "an illegal frame is the only thing that's blamed" {
 test "lost totals are worked out forward and backward" {
   expect audit_of("?/ 34 ?? 25=40").totals[..5] == [13, 20, 33, 40, none]
   expect audit_of("?? ?? 25=40").totals[..3] == [none, 33, 40]
+  expect audit_of("?? 25=7").totals[..2] == [0, 7]
 }
 
 test "the count is judged on the whole team" {

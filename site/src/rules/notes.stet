@@ -35,6 +35,7 @@ pub fn Notes.write(edit self, box: Box, mark: Mark) {
 
 // Pencils a candidate in, or takes it out if it's there. Ink in the box turns back into doubt.
 pub fn Notes.toggle_pencil(edit self, box: Box, mark: Mark) {
+  claim @at(box).ink is none
   claim every other: Box { other == box or @at(other) == (old self).at(other) }
 
   note = @at(box)
@@ -69,6 +70,12 @@ pub fn Notes.laid_over(self, sheet: Sheet) -> Sheet {
   })
 
   Sheet { lines, counts: sheet.counts }
+}
+
+// The checks, the hints and the finish all go by this reading, so none heeds a pencil mark.
+pub proof fn pencil_is_ignored(one: Notes, other: Notes, sheet: Sheet) {
+  require every box: Box { one.at(box).ink == other.at(box).ink }
+  claim one.laid_over(sheet) == other.laid_over(sheet)
 }
 
 // A box that the rolls before it leave unused reads as that, whatever ink is in it.

@@ -35,6 +35,14 @@ test "pencil marks keep their order, and outlast the ink over them" {
   expect notes == Notes {}
 }
 
+test "penciling a candidate under ink brings it back, and doesn't take it out" {
+  var notes = Notes {}
+  notes.toggle_pencil(box(0, 0), :pins(7))
+  notes.write(box(0, 0), :pins(2))
+  notes.toggle_pencil(box(0, 0), :pins(7))
+  expect notes.at(box(0, 0)) == Note { pencil: [:pins(7)] }
+}
+
 test "a 3 after a 7 is a spare" {
   sheet = sheet_of("7? ??")
   expect as_scored(:pins(3), box(0, 1), sheet) == :spare
@@ -49,5 +57,13 @@ test "every mark of every legal frame can be written in its box" {
       mark = marks.mark_of(frame, at, ball)
       expect mark == :unused or (all_marks.has(mark) and can_hold(box(at, ball), mark))
     }
+  }
+}
+
+test "a box takes no mark that a legal frame couldn't have there" {
+  at = each(0..10)
+  for ball in 0..marks.box_count(at) {
+    possible = bowling.legal_frames(at).map(frame => marks.mark_of(frame, at, ball))
+    expect all_marks.all(mark => can_hold(box(at, ball), mark) == possible.has(mark))
   }
 }
