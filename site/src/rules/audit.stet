@@ -159,9 +159,9 @@ pub spec fn Audit.is_clean(self) -> Bool {
   (every verdict in @counts { verdict != :wrong }) and every line in @lines { line.is_clean() }
 }
 
-pub spec fn has_totals_of(line: Line, game: Game, end: Int) -> Bool {
+pub spec fn has_totals_of(line: Line, game: Game) -> Bool {
   every at, cell in line.cells {
-    at >= end or cell.total is none or cell.total == game.total_before(at + 1)
+    cell.total is none or cell.total == game.total_before(at + 1)
   }
 }
 
@@ -192,7 +192,7 @@ fn audit_line(line: Line, options: Options) -> LineAudit {
 
   // A line that's filled in can't miss a total without something in red.
   claim every game: Game {
-    if options.are_just(game) and result.is_clean() { has_totals_of(line, game, frame_count) }
+    if options.are_just(game) and result.is_clean() { has_totals_of(line, game) }
   }
 
   var verdicts = List.filled(frame_count, Verdict.unsettled)
@@ -228,7 +228,7 @@ pub fn Audit.of(known: Knowledge) -> Audit {
   // If the marks leave just these games, and nothing is in red, every total and count is theirs.
   claim every team: List<Game> {
     if all_are_just(known.lines, team) and not team.is_empty() and result.is_clean() {
-      (every bowler, game in team { has_totals_of(known.sheet.lines[bowler], game, frame_count) })
+      (every bowler, game in team { has_totals_of(known.sheet.lines[bowler], game) })
         and every at in 0..frame_count {
           known.sheet.counts[at] == team.sum(game => game.frames[at].pins())
         }
@@ -241,7 +241,12 @@ pub fn Audit.of(known: Knowledge) -> Audit {
     }
   }
 
-  claim result.lines.size == known.lines.size
+  // Each verdict is in its own place.
+  claim result.lines.size == known.lines.size and result.counts.size == frame_count
+  claim every at, verdict in result.counts { verdict == judge_count(known, at) }
+  claim every bowler, line in known.sheet.lines {
+    result.lines[bowler] == audit_line(line, known.lines[bowler])
+  }
 
   Audit {
     lines: List.filled_by(
