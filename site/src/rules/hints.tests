@@ -1,6 +1,7 @@
 import random
+import ./audit { Audit }
 import ./deal { Level, SheetId, deal }
-import ./notes { Notes }
+import ./notes { Notes, all_marks }
 import ./samples { solved_notes }
 
 const corner = Box { bowler: 0, frame: 0, ball: 0 }
@@ -41,6 +42,31 @@ test "hints go on from whichever right marks the player has found" {
     expect deduction.answers.any(answer => answer.box == deduction.subject)
     expect deduction.answers.all(answer => answer.mark == puzzle.answer(answer.box))
   }
+}
+
+// The claims say nothing of a call that panics, or of whether the hints ever finish.
+test "hints alone rescue a sheet that's been scribbled on" (id: SheetId, seed: Int) {
+  set_time_limit(120s)
+  puzzle = deal(id).puzzle
+  boxes = puzzle.sheet.boxes()
+  var rng = random.new(seed), notes = Notes {}
+  for box in boxes {
+    if rng.chance(0.3) { notes.write(box, all_marks[rng.below(all_marks.size)]) }
+  }
+
+  // Each box is rubbed out at most once, and filled in at most once.
+  for _ in 0..2 * boxes.size {
+    audit = Audit.of(Knowledge(notes.laid_over(puzzle.sheet)))
+    match find_hint(puzzle, notes, corner, id.level.most_ways) else break {
+      :mistake(box) => notes.rub_out(box)
+      :deduction(deduction) => {
+        expect audit.problem_count() == 0
+        for answer in deduction.answers { notes.write(answer.box, answer.mark) }
+      }
+    }
+  }
+
+  expect puzzle.is_solved_by(notes)
 }
 
 test "a wrong strike is blamed, and not the box that it closes" {
