@@ -24,7 +24,7 @@ with a screen reader. It needs Node 22.15 or later, and Chromium for a few tests
 
 ## The rules that it keeps
 
-**Proved,** for every sheet:
+**Proved,** for every sheet and whatever you've written on it:
 
 - Each bowler's game is ten legal frames, with the last frame's extra rolls, and each frame scores
   what the rule book says. Every total, count and mark that's left on a sheet agrees with those
@@ -32,24 +32,40 @@ with a screen reader. It needs Node 22.15 or later, and Chromium for a few tests
 - No other legal games agree with what's left, down to how each frame's pins split between its
   rolls. Something is erased only if the solver can still finish the sheet, and the solver is proved
   never to rule out games that fit.
-- Nothing that you write changes the evidence.
-- A total or a count is never crossed while the marks on the sheet could still belong to games that
-  fit it. That's proved of each verdict, and putting the verdicts in their places is only tested.
-- The marks that a hint offers are in every set of games that fits the sheet and your ink, and a
-  hint calls ink wrong only if it differs from the answer.
+- Nothing that you write changes the evidence, and pencil marks change nothing that's judged.
+- A sheet is finished exactly when every box is filled with the marks of the one solution. Writing
+  each lost roll in its box always finishes it, and it's never finished while one has no ink.
+- While your ink is right, the totals that fill themselves in are the true ones. Once a bowler's
+  line is filled with legal frames, none of its totals is missing.
+- Nothing is in red while some games fit the marks on the sheet. A tick means that the count, or the
+  points since the last total that survived, add up however the empty boxes are legally filled. A
+  full sheet is either finished or has something in red.
+- A hint points out a mistake exactly when some mark on the sheet differs from the answer, and the
+  box that it blames has your own wrong ink in it. Ink in a box that a right strike or a right open
+  tenth frame has closed isn't on the sheet, and doesn't count.
+- Any other hint offers at least one mark. Each is the true one, goes in an empty box, and is in
+  every set of games that fits the sheet and your ink.
+
+**Where the proofs stop:** they're about the functions in rules/, and about calls that return. They
+don't show that a call can't panic or hang, that the page passes those functions the open sheet and
+its notes, or that it draws their answers. They take the mark for each roll, and a frame's count of
+pins, from the same code that the game uses.
 
 **Checked as each sheet is dealt:** more than half of its boxes and totals are erased. If not, it's
 dealt again.
 
 **Only tested:**
 
-- Which symbol stands for which roll, and that no legal frame is refused.
-- That dealing ends, and that a numbered sheet stays the same.
-- That there's always a hint until the sheet is solved, and that hints alone solve it. Most take one
-  step, but on 450 Flood sheets the longest took 15.
-- A hint's words and printed sums, the totals that fill themselves in, and that a full sheet shows
-  something in red if a frame is wrong.
-- All that the page draws and does, including the keys, saving, Undo and knowing when you've won.
+- Which symbol stands for which roll, what the machine counts, and that no legal frame is refused.
+- That dealing ends, and that a numbered sheet stays the same. 53 sheets of each level are pinned
+  whole, from 1 to 999,999, and so is the form of saved work.
+- That there's always a hint until the sheet is solved, and that hints alone solve it, even from
+  wrong ink. Most take one step, but on 450 Flood sheets the longest took 15.
+- A hint's words and printed sums. A reader that shares no words or sums with the hints holds each
+  step's sentences, tiles and bonus rules against the real games, on fixed and generated sheets.
+- That a lost total appears as soon as the frames before or after it give it, and the sums and
+  bonus arrows beside the sheet.
+- All that the page draws and does, including the keys, saving and Undo.
 
 ## Where the brief was silent
 
@@ -58,18 +74,22 @@ dealt again.
   would give it away.
 - Totals are erased too, but you only have to recover the rolls.
 - Hints build on your ink and ignore your pencil marks.
+- A number that clears the pins reads as a spare once the roll before it is on the sheet. Until then
+  it says that pins were left, so a hint calls it wrong.
 - Work is saved under a sheet's number, so a change to how sheets are dealt would put it on the
-  wrong sheet. A test pins a sheet from each level to catch that.
+  wrong sheet. The pinned sheets are there to catch that.
 
 ## The code
 
 It's all in site/src.
 
 - rules/ has no state or views. Read bowling, sheet, knowledge and puzzle for the promise of one
-  answer, then deal, and then chains and hints.
+  answer, then deal, and then chains, mistakes and hints. audit has the ticks and crosses, and
+  fairness proves that they agree with the answers.
 - shelf, play, pen and coach hold the state: which sheet is open, the work on it, the selected box
   and the hint.
-- views/ draws it. The sheet is SVG, with its handwriting drawn as strokes.
+- views/ draws it. The sheet is SVG, with its handwriting drawn as strokes. skeptic.tests is the
+  reader of hints, and has to be taught any new kind of sentence.
 
 It uses Stet's look, icons, dialog, toasts, tooltips, shortcuts and extra/undo. It leaves
 extra/data_table and its grid, since the sheet is a drawing that turns on its side for a phone, with
