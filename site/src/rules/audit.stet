@@ -190,7 +190,9 @@ fn audit_line(line: Line, options: Options) -> LineAudit {
 
   claim every at, cell in line.cells { cell.total is not none or result.verdicts[at] == :unsettled }
 
-  // A line that's filled in can't miss a total without something in red.
+  claim result.totals == running_totals(line, options)
+
+  // A line that's filled in can't disagree with a total without something in red.
   claim every game: Game {
     if options.are_just(game) and result.is_clean() { has_totals_of(line, game) }
   }
