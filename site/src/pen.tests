@@ -83,6 +83,22 @@ test "a spare is still a spare if its second roll was written first" {
   expect drawn_line(tab, 0).contains(" 3/=114 ") and tab.count(css(".illegal")) == 0
 }
 
+test "a tenth frame is right if its first roll is written last" {
+  tab = open_tab("/")
+  write(tab, 0, 9, 1, "3")
+  write(tab, 0, 9, 2, "7")
+  write(tab, 0, 9, 0, "7")
+  expect drawn_line(tab, 0).ends_with(" 7/7=150")
+}
+
+test "a right roll is still right once the slip before it is put right" {
+  tab = open_tab("/")
+  write(tab, 1, 4, 0, "6")
+  write(tab, 1, 4, 1, "4")
+  write(tab, 1, 4, 0, "0")
+  expect drawn_line(tab, 1).contains(" -4=88 ")
+}
+
 test "a candidate can be taken out after the roll before it is known" {
   tab = open_tab("/")
   tab.press("p")
