@@ -1,5 +1,8 @@
-import test_tabs { css, open_tab }
+import random
+import test_tabs { BrowserTab, css, open_tab }
 import ./reading { box, drawn_line, penciled, selected, write }
+import ./rules/bowling { Frame, FrameIndex, legal_frames }
+import ./rules/marks { box_count, mark_of, written }
 
 with test_tabs
 
@@ -97,6 +100,40 @@ test "a right roll is still right once the slip before it is put right" {
   write(tab, 1, 4, 1, "4")
   write(tab, 1, 4, 0, "0")
   expect drawn_line(tab, 1).contains(" -4=88 ")
+}
+
+// Types one of the first bowler's rolls as its number of pins. Only all ten need an X or a slash.
+fn type_roll(tab: BrowserTab, frame: Frame, at: FrameIndex, ball: Int) {
+  pins = [frame.first, frame.second, frame.third][ball]
+  key = if pins < 10 { "{pins}" } else { mark_of(frame, at, ball).symbol().lower_ascii() }
+  write(tab, 0, at, ball, key)
+}
+
+test "a frame is drawn as it was bowled, in whatever order it's typed and after whatever slips" {
+  set_time_limit(120s)
+
+  // These two frames are wet all over.
+  at = each(7, 9)
+  tab = open_tab("/")
+  frames = legal_frames(at)
+  var rng = random.new(at)
+  for _ in 0..40 {
+    frame = frames[rng.below(frames.size)]
+    var balls = List.filled_by(box_count(at), ball => ball)
+    for ball in balls { write(tab, 0, at, ball, "{rng.below(10)}") }
+
+    // A box that's closed for now waits for the others.
+    balls.retain(ball => mark_of(frame, at, ball) != :unused)
+    rng.shuffle(edit balls)
+    var waiting = List<Int>()
+    for ball in balls {
+      tab.click(box(0, at, ball))
+      if tab.is_disabled("Write 1") { waiting.push(ball) } else { type_roll(tab, frame, at, ball) }
+    }
+
+    for ball in waiting { type_roll(tab, frame, at, ball) }
+    expect drawn_line(tab, 0).words().list()[at].cut('=').0 == written(frame, at).replace("–", "-")
+  }
 }
 
 test "a candidate can be taken out after the roll before it is known" {
