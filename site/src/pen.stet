@@ -60,13 +60,14 @@ pub fn enter(mark: Mark) {
     )
   }
 
-  scored = as_scored(mark, box, play.reading)
   if @is_pencil {
     // A number that was penciled in before it made a spare still comes out by its own key.
-    candidate = if play.notes.at(box).pencil.has(mark) { mark } else { scored }
+    is_there = play.notes.at(box).pencil.has(mark)
+    candidate = if is_there { mark } else { as_scored(mark, box, play.reading) }
     play.change(notes => notes.toggle_pencil(box, candidate))
   } else {
-    play.change(notes => notes.write(box, scored))
+    // Ink is kept as it's typed. Whether it makes a spare depends on a roll that may yet change.
+    play.change(notes => notes.write(box, mark))
   }
 }
 
