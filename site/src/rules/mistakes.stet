@@ -3,13 +3,9 @@ import ./notes { Notes }
 import ./puzzle { Puzzle }
 import ./sheet { Box }
 
-// Whether a lost roll has wrong ink. A spare may be written as the number that cleared the pins.
+// Whether a lost roll has wrong ink.
 spec fn is_miswritten(puzzle: Puzzle, notes: Notes, box: Box) -> Bool {
-  if not puzzle.needs(box) { return false }
-  ink = notes.at(box).ink else return false
-  frame = puzzle.team[box.bowler].frames[box.frame]
-  rolled = if box.ball == 1 { frame.second } else { frame.third }
-  ink != puzzle.answer(box) and not (puzzle.answer(box) == :spare and ink == :pins(rolled))
+  puzzle.needs(box) and notes.at(box).ink is some(ink) and not puzzle.is_true_roll(box, ink)
 }
 
 // Gives the first in reading order, since a wrong roll can change how the boxes after it read.

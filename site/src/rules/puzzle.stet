@@ -46,11 +46,24 @@ pub spec fn Puzzle.needs(self, box: Box) -> Bool {
   @sheet.has(box) and @sheet.mark(box) is none and @answer(box) != :unused
 }
 
-// Whether all the ink in the wet boxes is what was written there before the spill.
+// Whether ink names a box's roll. A spare may be written as the number that cleared the pins.
+pub spec fn Puzzle.is_true_roll(self, box: Box, ink: Mark) -> Bool {
+  frame = @team[box.bowler].frames[box.frame]
+  rolled = if box.ball == 1 { frame.second } else { frame.third }
+  ink == @answer(box) or (@answer(box) == :spare and ink == :pins(rolled))
+}
+
+spec fn Puzzle.has_roll_before(self, box: Box, notes: Notes) -> Bool {
+  if box.ball == 0 { return false }
+  before = Box { ..box, ball: box.ball - 1 }
+  @sheet.mark(before) is not none or notes.at(before).ink is not none
+}
+
+// Whether all the ink in the wet boxes is right. A number needs the roll before it to be a spare.
 pub spec fn Puzzle.agrees_with(self, notes: Notes) -> Bool {
   every box: Box {
     if @sheet.has(box) and @sheet.mark(box) is none and notes.at(box).ink is some(ink) {
-      ink == @answer(box)
+      ink == @answer(box) or (@is_true_roll(box, ink) and @has_roll_before(box, notes))
     }
   }
 }
@@ -67,7 +80,7 @@ pub fn Puzzle.is_solved_by(self, notes: Notes) -> Bool {
 
   // Writing each lost roll in its box always finishes it, whatever else has been written.
   claim if every box: Box {
-    if @needs(box) { notes.at(box).ink == @answer(box) }
+    if @needs(box) { notes.at(box).ink is some(ink) and @is_true_roll(box, ink) }
   } {
     result
   }
