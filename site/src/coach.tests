@@ -45,6 +45,20 @@ test "wrong ink is pointed out before anything is deduced from it" {
   expect drawn_line(tab, 0).contains("??=114")
 }
 
+const spare_advice =
+  "A number there says that the ball left pins standing. If it cleared them, write a spare."
+
+// Lou's frame 8 is 3 then 7.
+test "a hint that blames the true number of pins says that it may need to be a spare" {
+  tab = open_tab("/")
+  write(tab, 0, 7, 1, "7")
+  tab.press("h")
+  expect hint_words(tab)
+    == ["Something went astray.", "The ink in Lou, frame 8, second roll is wrong.", spare_advice]
+  tab.press("/")
+  expect hint_words(tab) == [] and tab.count(css(".wrong")) == 0
+}
+
 test "it's the wrong ink that's rubbed out, wherever the player has moved since" {
   tab = open_tab("/")
   write(tab, 1, 0, 1, "/")
