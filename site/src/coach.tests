@@ -59,6 +59,33 @@ test "a hint that blames the true number of pins says that it may need to be a s
   expect hint_words(tab) == [] and tab.count(css(".wrong")) == 0
 }
 
+// Were it given only for true numbers, the advice would give the frame away.
+test "the advice on spares comes with any number that might be one, and with no other ink" {
+  set_time_limit(120s)
+  id = SheetId { level: :splash, number: each(1, 3, 4) }
+  puzzle = deal(id).puzzle
+  tab = open_tab("/?sheet={id.text()}")
+  for spot in puzzle.sheet.boxes() {
+    if puzzle.sheet.mark(spot) is not none { continue }
+    frame = puzzle.team[spot.bowler].frames[spot.frame]
+    pins = [frame.first, frame.second, frame.third][spot.ball]
+
+    // A spare gets its true number of pins, and any other roll a wrong one.
+    number = if puzzle.answer(spot) == :spare and pins < 10 { pins } else { (pins + 1) % 10 }
+    write(tab, spot.bowler, spot.frame, spot.ball, "{number}")
+    tab.press("h")
+    dry = puzzle.sheet.lines[spot.bowler].cells[spot.frame].marks
+    might_be_spare = number > 0 and match spot.ball {
+      0 => false
+      1 => dry[0] is none
+      else => dry[1] is none and dry[0] is not some(:pins(_))
+    }
+
+    expect hint_words(tab).has(spare_advice) == might_be_spare
+    tab.click("Undo")
+  }
+}
+
 test "it's the wrong ink that's rubbed out, wherever the player has moved since" {
   tab = open_tab("/")
   write(tab, 1, 0, 1, "/")
