@@ -75,7 +75,8 @@ dealt again.
 - Totals are erased too, but you only have to recover the rolls.
 - Hints build on your ink and ignore your pencil marks.
 - Ink is kept as it's typed. A number reads as a spare for as long as it clears the pins that the
-  roll before it left. Without that roll it says that pins were left, so a hint calls it wrong.
+  roll before it left. Without that roll it says that pins were left, so a hint calls it wrong,
+  and adds that a ball which cleared them is written as a spare.
 - Work is saved under a sheet's number, so a change to how sheets are dealt would put it on the
   wrong sheet. The pinned sheets are there to catch that.
 

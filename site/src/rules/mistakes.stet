@@ -1,7 +1,7 @@
 // Finds wrong ink by looking at the answers, which nothing else in a hint does.
 import ./notes { Notes }
 import ./puzzle { Puzzle }
-import ./sheet { Box }
+import ./sheet { Box, Sheet }
 
 // Whether a lost roll has wrong ink.
 spec fn is_miswritten(puzzle: Puzzle, notes: Notes, box: Box) -> Bool {
@@ -32,4 +32,14 @@ pub fn find_mistake(puzzle: Puzzle, notes: Notes) -> Box? {
   reading = notes.laid_over(puzzle.sheet)
   try reading.boxes()
     .first_where(box => reading.mark(box) is some(mark) and mark != puzzle.answer(box))
+}
+
+// Whether a number could be the pins of a spare, which it can't read as until the roll before it is
+// written. This goes by the marks alone, so it gives nothing away.
+pub fn might_be_spare(reading: Sheet, box: Box) -> Bool {
+  marks = reading.lines[box.bowler].cells[box.frame].marks
+  if box.ball == 0 or marks[box.ball - 1] is not none { return false }
+
+  // A third roll only makes a spare after a strike.
+  marks[box.ball] is some(:pins(1..=9)) and marks[0] is not some(:pins(_))
 }

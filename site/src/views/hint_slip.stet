@@ -4,6 +4,7 @@ import ../coach
 import ../play
 import ../rules/hints { Deduction, Hint, Step }
 import ../rules/knowledge { Clue }
+import ../rules/mistakes { might_be_spare }
 import ./explain { explain }
 import ./phrases { mark_words }
 import ./sum_line { SumLine }
@@ -25,6 +26,11 @@ pub view HintSlip(hint: Hint) {
         :mistake(box) => {
           <p class="lead">"Something went astray."</p>
           <p>"The ink in {box_name(box, play.dealt.names)} is wrong."</p>
+          if might_be_spare(play.reading, box) {
+            <p>
+              "A number there says that the ball left pins standing. If it cleared them, write a spare."
+            </p>
+          }
         }
         :deduction(deduction) => <Reasoning deduction={deduction}/>
       }
