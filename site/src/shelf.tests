@@ -63,6 +63,25 @@ test "starting over can be undone" {
   expect drawn_line(tab, 0).starts_with("72")
 }
 
+test "starting over can still be undone after a look at the next sheet" {
+  tab = open_tab("/")
+  tab.press("2")
+  for label in ["Start over", "Next sheet", "Previous sheet"] { tab.click(label) }
+  tab.press("ctrl+z")
+  expect drawn_line(tab, 0).starts_with("72")
+}
+
+test "starting over can still be undone after another tab has played another sheet" {
+  tab = open_tab("/?sheet=splash-1")
+  other = open_tab("/?sheet=splash-2")
+  tab.press("2")
+  tab.click("Start over")
+  other.press("h")
+  wait(1s)
+  tab.press("ctrl+z")
+  expect drawn_line(tab, 0).starts_with("72")
+}
+
 test "the copied link names the sheet" {
   tab = open_tab("/?sheet=spill-7")
   tab.click("Copy a link to this sheet")
