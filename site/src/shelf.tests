@@ -1,4 +1,5 @@
-import test_tabs { css, open_tab, wait }
+import random { Rng }
+import test_tabs { BrowserTab, css, open_tab, wait }
 import ./reading { drawn_line, penciled, write }
 
 with test_tabs
@@ -80,6 +81,57 @@ test "starting over can still be undone after another tab has played another she
   wait(1s)
   tab.press("ctrl+z")
   expect drawn_line(tab, 0).starts_with("72")
+}
+
+// Does something at random to the open sheet, which may change nothing.
+fn fiddle(tab: BrowserTab, edit rng: Rng) {
+  match rng.below(6) {
+    0 => if not tab.is_disabled("Start over") { tab.click("Start over") }
+    1 => for _ in 0..3 { tab.press("h") }
+    2 => tab.press("backspace")
+    else => write(tab, 0, rng.below(10), 1, "{rng.below(10)}")
+  }
+}
+
+fn both_lines(tab: BrowserTab) -> Text { "{drawn_line(tab, 0)}, {drawn_line(tab, 1)}" }
+
+test "Undo and Redo go through all of a sheet's work, whatever is done to other sheets between" {
+  set_time_limit(120s)
+  var rng = random.new(each(1..=3))
+  tab = open_tab("/?sheet=splash-1")
+  other = open_tab("/?sheet=splash-2")
+  var versions: List<Text> = [both_lines(tab)]
+  for _ in 0..10 {
+    fiddle(tab, edit rng)
+    if both_lines(tab) != versions.last() { versions.push(both_lines(tab)) }
+    wander(tab, other, edit rng)
+  }
+
+  expect versions.size > 3
+  for version in reverse versions[..versions.size - 1] {
+    tab.press("ctrl+z")
+    expect both_lines(tab) == version
+    wander(tab, other, edit rng)
+  }
+
+  expect tab.is_disabled("Undo")
+  for version in versions[1..] {
+    tab.press("ctrl+y")
+    expect both_lines(tab) == version
+    wander(tab, other, edit rng)
+  }
+}
+
+// Works on the next sheet, in one tab or the other, and comes back.
+fn wander(tab: BrowserTab, other: BrowserTab, edit rng: Rng) {
+  if rng.chance(0.5) {
+    fiddle(other, edit rng)
+    wait(1s)
+  } else {
+    tab.click("Next sheet")
+    if rng.chance(0.5) { fiddle(tab, edit rng) } else { tab.press("ctrl+z") }
+    tab.back()
+  }
 }
 
 test "the copied link names the sheet" {
