@@ -77,6 +77,8 @@ dealt again.
 - Ink is kept as it's typed. A number reads as a spare for as long as it clears the pins that the
   roll before it left. Without that roll it says that pins were left, so a hint calls it wrong,
   and adds that a ball which cleared them is written as a spare.
+- Each sheet has its own Undo, which lasts until the page is closed or reloaded, or another tab
+  changes that sheet. It's the only way back from Start over.
 - Work is saved under a sheet's number, so a change to how sheets are dealt would put it on the
   wrong sheet. The pinned sheets are there to catch that.
 

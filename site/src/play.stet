@@ -3,7 +3,7 @@ import json { Json }
 import storage
 import extra/undo { History }
 import ./rules/audit { Audit }
-import ./rules/deal { deal }
+import ./rules/deal { SheetId, deal }
 import ./rules/knowledge { Knowledge }
 import ./rules/notes { Notes }
 import ./shelf
@@ -16,10 +16,12 @@ Work is Json
 data Saved { sheets: Map<Text, Work> = Map() }
 Saved is Json
 
-var history = History<Notes>.new()
+live saved = storage.slot("soggy-bowling/work", Saved {})
 
-// An Undo after another tab's change would wipe that change out.
-live saved = storage.slot("soggy-bowling/work", Saved {}, on.outside_change: @history.clear())
+// This tab's changes to one sheet, and the notes that they led to.
+data Trail { history: History<Notes>, notes: Notes }
+
+var trails = Map<SheetId, Trail>()
 
 pub live dealt = deal(shelf.id)
 pub live sheet = @dealt.puzzle.sheet
@@ -38,14 +40,11 @@ pub live is_solved = @dealt.puzzle.is_solved_by(@notes)
 pub live frames_left = @reading.lines.sum(line => line.cells.count(cell => cell.marks.has(none)))
 pub live hints_taken = @work.hints
 
-pub live can_undo = @history.can_undo()
-pub live can_redo = @history.can_redo()
+// A trail goes stale when another tab changes its sheet, since an Undo would wipe that change out.
+live is_trail_fresh = @trails.get(shelf.id)?.notes == @notes
 
-task keep_history_to_one_sheet {
-  restart on shelf.id
-
-  @history.clear()
-}
+pub live can_undo = @is_trail_fresh and @trails[shelf.id].history.can_undo()
+pub live can_redo = @is_trail_fresh and @trails[shelf.id].history.can_redo()
 
 fn save(notes: Notes) {
   name = shelf.id.text()
@@ -57,20 +56,26 @@ pub fn count_hint() {
   @saved.change(it => it.sheets.get_or_insert(name, Work {}).hints += 1)
 }
 
+// Takes a step along the open sheet's trail, and saves the notes that it leads to.
+fn go_along(step: fn(edit Trail)) {
+  if not @is_trail_fresh {
+    @trails[shelf.id] = Trail { history: History<Notes>.new(), notes: @notes }
+  }
+
+  step(edit @trails[shelf.id])
+  save(@trails[shelf.id].notes)
+}
+
 pub fn change(make_change: fn(edit Notes)) {
-  var changed = copy @notes
-  @history.change(edit changed, make_change)
-  save(changed)
+  go_along(trail => trail.history.change(edit trail.notes, make_change))
 }
 
 pub fn undo() {
-  var earlier = copy @notes
-  if @history.undo(edit earlier) { save(earlier) }
+  if @can_undo { go_along(trail => trail.history.undo(edit trail.notes)) }
 }
 
 pub fn redo() {
-  var later = copy @notes
-  if @history.redo(edit later) { save(later) }
+  if @can_redo { go_along(trail => trail.history.redo(edit trail.notes)) }
 }
 
 var is_narrow = is_window_narrow()

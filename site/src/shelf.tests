@@ -1,5 +1,5 @@
 import random { Rng }
-import test_tabs { BrowserTab, css, open_tab, wait }
+import test_tabs { BrowserTab, css, open_tab, role, wait }
 import ./reading { drawn_line, penciled, write }
 
 with test_tabs
@@ -54,6 +54,20 @@ test "two tabs share their work, and neither's Undo wipes out the other's" {
   expect one.count(css(".name")) == 2
 }
 
+test "Undo doesn't wipe out what another tab wrote while this one was at another sheet" {
+  one = open_tab("/?sheet=splash-1")
+  other = open_tab("/?sheet=splash-1")
+  one.press("2")
+  one.click("Next sheet")
+  write(other, 0, 1, 1, "/")
+  wait(1s)
+  one.back()
+  one.press("ctrl+z")
+  expect drawn_line(one, 0).starts_with("72=7 3/") and one.is_disabled("Undo")
+  for key in ["1", "ctrl+z", "ctrl+z"] { one.press(key) }
+  expect drawn_line(one, 0).starts_with("72=7 3/")
+}
+
 test "starting over can be undone" {
   tab = open_tab("/")
   expect tab.is_disabled("Start over")
@@ -85,8 +99,9 @@ test "starting over can still be undone after another tab has played another she
 
 // Does something at random to the open sheet, which may change nothing.
 fn fiddle(tab: BrowserTab, edit rng: Rng) {
+  start_over = role(:button, "Start over")
   match rng.below(6) {
-    0 => if not tab.is_disabled("Start over") { tab.click("Start over") }
+    0 => if not tab.is_disabled(start_over) { tab.click(start_over) }
     1 => for _ in 0..3 { tab.press("h") }
     2 => tab.press("backspace")
     else => write(tab, 0, rng.below(10), 1, "{rng.below(10)}")
@@ -128,7 +143,7 @@ fn wander(tab: BrowserTab, other: BrowserTab, edit rng: Rng) {
     fiddle(other, edit rng)
     wait(1s)
   } else {
-    tab.click("Next sheet")
+    tab.click(role(:link, "Next sheet"))
     if rng.chance(0.5) { fiddle(tab, edit rng) } else { tab.press("ctrl+z") }
     tab.back()
   }
