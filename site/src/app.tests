@@ -70,3 +70,10 @@ test "the largest sheet and its hints fit a phone, with the keypad in reach" {
   button = tab.bounding_box("Write it in")
   expect button.y + button.height <= 700.0
 }
+
+test "the arrows don't take the cursor behind the keypad" {
+  tab = open_tab("/?sheet=flood-4")
+  tab.resize(390, 800)
+  for _ in 0..8 { tab.press("down") }
+  expect not tab.bounding_box(css(".cursor")).overlaps(tab.bounding_box(css(".dock")))
+}
