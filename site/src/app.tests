@@ -1,4 +1,4 @@
-import test_tabs { css, open_tab }
+import test_tabs { BoundingBox, BrowserTab, css, open_tab }
 import ./reading { drawn_line }
 
 with test_tabs
@@ -76,4 +76,32 @@ test "the arrows don't take the cursor behind the keypad" {
   tab.resize(390, 800)
   for _ in 0..8 { tab.press("down") }
   expect not tab.bounding_box(css(".cursor")).overlaps(tab.bounding_box(css(".dock")))
+}
+
+// Whether the middle of the cursor is in the window, and clear of all that stays put over the
+// sheet.
+fn shows_cursor(tab: BrowserTab, window_height: Int) -> Bool {
+  cursor = tab.bounding_box(css(".cursor"))
+  middle = BoundingBox { ..cursor, y: cursor.y + cursor.height / 2.0, height: 1.0 }
+  covers = tab.bounding_boxes(css(".dock, .hinting aside, .pinned svg"))
+  0.0 < middle.y < F64(window_height) and covers.all(cover => not cover.overlaps(middle))
+}
+
+test "the cursor can be seen wherever the arrows take it, in any window and under any hint" {
+  set_time_limit(120s)
+  (width, height) = each((360, 640), (390, 800), (640, 400), (690, 900), (844, 390))
+  tab = open_tab("/?sheet=flood-4")
+  tab.resize(width, height)
+
+  // Each press of H makes the hint taller.
+  for _ in 0..3 {
+    for key in ["down", "up"] {
+      for _ in 0..9 {
+        tab.press(key)
+        expect shows_cursor(tab, height)
+      }
+    }
+
+    tab.press("h")
+  }
 }
