@@ -63,5 +63,9 @@ main { display: grid; grid-template-columns: minmax(0, 1fr); gap: 1.1rem 1.25rem
   .solved .dock { position: static }
   .hinting .dock { display: none }
   .hinting aside > * { max-height: 48dvh }
+
+  /* A box that gets the focus is scrolled clear of whichever is there. */
+  .roll { scroll-margin-bottom: 10.5rem }
+  .hinting .roll { scroll-margin-bottom: calc(48dvh + 1.5rem) }
   .toasts { --toasts-inset: 0.5rem 0.5rem auto auto }
 }
