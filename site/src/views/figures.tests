@@ -32,6 +32,17 @@ test "more than ten pins in a frame is shown in that frame" {
   expect tab.count(css(".illegal")) == 0
 }
 
+test "an illegal frame doesn't take away the verdicts and totals that never needed it" {
+  tab = open_tab("/")
+  write(tab, 0, 0, 1, "1")
+  write(tab, 0, 1, 1, "2")
+  expect drawn_line(tab, 0).starts_with("71=7 32=12 ") and ids(tab, ".wrong").has("total-0-0")
+  write(tab, 0, 2, 0, "7")
+  write(tab, 0, 2, 1, "8")
+  expect drawn_line(tab, 0).starts_with("71=7 32=12 78=46")
+  expect ids(tab, ".wrong").has("total-0-0")
+}
+
 test "an illegal frame is shown on its own bowler's line" {
   tab = open_tab("/")
   write(tab, 1, 0, 1, "5")
