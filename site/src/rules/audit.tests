@@ -1,3 +1,5 @@
+import random
+import ./bowlers { bowl_game }
 import ./bowling { legal_frames }
 import ./deal { Level, SheetId, deal }
 import ./marks { mark_of }
@@ -20,6 +22,28 @@ test "a total that's out of reach is wrong at once" {
 test "an illegal frame is the only thing that's blamed" {
   audit = audit_of("X=17 78=25")
   expect audit.illegal_frames == [1] and not audit.verdicts.has(:wrong)
+}
+
+test "the rest of a line is judged as if an illegal frame were blank" (seed: Int, at: FrameIndex) {
+  var rng = random.new(seed)
+  var blank = copy Sheet.of([bowl_game(edit rng)]).lines[0]
+  for edit cell in blank.cells {
+    for edit mark in cell.marks {
+      if rng.chance(0.2) { mark = none }
+    }
+
+    cell.total = if rng.chance(0.4) { none } else { cell.total.map(total => total + rng.below(2)) }
+  }
+
+  blank.cells[at].marks = [none, none, none]
+  var illegal = copy blank
+  illegal.cells[at].marks = [:pins(7), :pins(8), none]
+
+  // The total that the illegal frame is part of has no verdict.
+  var expected = audit_line(blank, Options.of(blank))
+  expected.illegal_frames = [at]
+  if spans.span_holding(blank, at) is some(span) { expected.verdicts[span.end - 1] = :unsettled }
+  expect audit_line(illegal, Options.of(illegal)) == expected
 }
 
 test "lost totals are worked out forward and backward" {
