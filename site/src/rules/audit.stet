@@ -8,7 +8,7 @@ import ./spans { Span, possible_scorings, spans_of }
 
 pub type Verdict = unsettled | right | wrong
 
-// The least and the most that a frame may score. It's none if the marks that it needs are illegal.
+// The least and the most that a frame may score. It's none if its own marks are illegal.
 pub fn score_range(options: Options, at: FrameIndex) -> Range? {
   claim every game: Game {
     if options.allow(game) { result is some(range) and range.has(game.score(at)) }

@@ -67,12 +67,13 @@ spec fn Way.is_true(self, game: Game, from: Int, end: Int) -> Bool {
     and every at, frame in game.frames { @admits(at, frame) }
 }
 
-// Whether the frame at `at` could go on to score this way, judging by it and its bonus frames.
+// Whether the frame at `at` could go on to score this way, judging by it and its bonus frames. A
+// later frame that's illegal says nothing of the bonus.
 fn Way.can_take(self, scoring: Scoring, at: FrameIndex, options: Options) -> Bool {
   every other in at..min(at + 3, frame_count) {
-    options.frames[other].any(
-      frame => scoring.admits(at, other - at, frame) and @admits(other, frame)
-    )
+    frames = options.frames[other]
+    (other > at and frames.is_empty())
+      or frames.any(frame => scoring.admits(at, other - at, frame) and @admits(other, frame))
   }
 }
 
