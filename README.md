@@ -22,6 +22,18 @@ with a screen reader. It needs Node 22.15 or later, and Chromium for a few tests
     stet test           # runs the tests
     stet release        # writes the site to site/dist
 
+## Questions for the owner
+
+- **Should Start over ask first, or outlast a reload?** It wipes the sheet at one press, and after a
+  reload Undo can't bring the work back.
+- **Should the true number of pins count as wrong?** A 3 for the second roll of "7/" does, until the
+  7 is written, and can put totals in red. It could go unjudged instead, but then a number in the
+  second box would no longer tell the checks that the frame is open.
+- **What counts as a hint in the results?** Each one that's opened does, even the same one again, and
+  Start over keeps the count. It could count different hints, or start again from 0.
+- **Should a bad address say so?** `/?sheet=Spill-12` opens your latest sheet without a word, so two
+  people could think that they're on the same one.
+
 ## The rules that it keeps
 
 **Proved,** for every sheet and whatever you've written on it:
@@ -32,9 +44,10 @@ with a screen reader. It needs Node 22.15 or later, and Chromium for a few tests
 - No other legal games agree with what's left, down to how each frame's pins split between its
   rolls. Something is erased only if the solver can still finish the sheet, and the solver is proved
   never to rule out games that fit.
-- Nothing that you write changes the evidence, and pencil marks change nothing that's judged.
+- Nothing that you write changes the evidence, and only ink is judged, never pencil marks.
 - A sheet is finished exactly when every box is filled with the marks of the one solution. Writing
-  each lost roll in its box always finishes it, and it's never finished while one has no ink.
+  each lost roll in its box always finishes it, with a spare as a slash or as its number of pins.
+  It's never finished while one has no ink.
 - While your ink is right, the totals that fill themselves in are the true ones. Once a bowler's
   line is filled with legal frames, none of its totals is missing.
 - Nothing is in red while some games fit the marks on the sheet. A tick means that the count, or the
@@ -48,8 +61,8 @@ with a screen reader. It needs Node 22.15 or later, and Chromium for a few tests
 
 **Where the proofs stop:** they're about the functions in rules/, and about calls that return. They
 don't show that a call can't panic or hang, that the page passes those functions the open sheet and
-its notes, or that it draws their answers. They take the mark for each roll, and a frame's count of
-pins, from the same code that the game uses.
+its notes, or that it draws their answers. They take which frames are legal, the mark for each
+roll, and a frame's count of pins from the same code that the game uses.
 
 **Checked as each sheet is dealt:** more than half of its boxes and totals are erased. If not, it's
 dealt again.
@@ -65,6 +78,7 @@ dealt again.
   step's sentences, tiles and bonus rules against the real games, on fixed and generated sheets.
 - That a lost total appears as soon as the frames before or after it give it, and the sums and
   bonus arrows beside the sheet.
+- That an illegal frame doesn't change how the rest of its line is judged.
 - All that the page draws and does, including the keys, saving and Undo.
 
 ## Where the brief was silent
@@ -74,6 +88,7 @@ dealt again.
   would give it away.
 - Totals are erased too, but you only have to recover the rolls.
 - Hints build on your ink and ignore your pencil marks.
+- Penciling in a box rubs out its ink. Ink only hides the pencil marks under it.
 - Ink is kept as it's typed. A number reads as a spare for as long as it clears the pins that the
   roll before it left. Without that roll it says that pins were left, so a hint calls it wrong,
   and adds that a ball which cleared them is written as a spare.
