@@ -1,3 +1,4 @@
+import widgets/dialog
 import widgets/toasts
 import widgets/tooltips
 import ./coach
@@ -10,6 +11,9 @@ import ./views/masthead { Masthead }
 import ./views/paper { Paper }
 import ./views/sums { Sums }
 import ./views/welcome { Welcome }
+
+// Nothing on the page starts a sheet over until the player has said yes.
+claim before masthead.start_over() { dialog.confirm returned true }
 
 view Page() {
   <div class="table light" on.keydown={commands.press(event)}>

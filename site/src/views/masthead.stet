@@ -66,7 +66,7 @@ view SheetLink(step: Int, label: Str, children: view()) {
   }
 }
 
-fn start_over() {
+pub fn start_over() {
   play.change(notes => notes = Notes {})
   toasts.show("The sheet is soggy again. Undo brings your work back.")
 }
