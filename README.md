@@ -24,8 +24,6 @@ with a screen reader. It needs Node 22.15 or later, and Chromium for a few tests
 
 ## Questions for the owner
 
-- **Should Start over ask first, or outlast a reload?** It wipes the sheet at one press, and after a
-  reload Undo can't bring the work back.
 - **Should the true number of pins count as wrong?** A 3 for the second roll of "7/" does, until the
   7 is written, and can put totals in red. It could go unjudged instead, but then a number in the
   second box would no longer tell the checks that the frame is open.
@@ -58,8 +56,11 @@ with a screen reader. It needs Node 22.15 or later, and Chromium for a few tests
   tenth frame has closed isn't on the sheet, and doesn't count.
 - Any other hint offers at least one mark. Each is the true one, goes in an empty box, and is in
   every set of games that fits the sheet and your ink.
+- Start over only goes ahead after a question has been answered with a yes.
 
-**Where the proofs stop:** they're about the functions in rules/, and about calls that return. They
+**Where the proofs stop:** the one on Start over doesn't say what the question reads, which sheet is
+cleared, or that other code can't rub marks out. The rest are about the functions in rules/, and
+about calls that return. They
 don't show that a call can't panic or hang, that the page passes those functions the open sheet and
 its notes, or that it draws their answers. They take which frames are legal, the mark for each
 roll, and a frame's count of pins from the same code that the game uses.
@@ -92,6 +93,9 @@ dealt again.
 - Ink is kept as it's typed. A number reads as a spare for as long as it clears the pins that the
   roll before it left. Without that roll it says that pins were left, so a hint calls it wrong,
   and adds that a ball which cleared them is written as a spare.
+- Start over asks first, and rubs nothing out until you say yes. Keeping the work has the focus, and
+  Escape, Back or a reload keeps it too. No key reaches the sheet meanwhile. A yes clears that sheet
+  alone. It keeps the count of hints, since you've seen them.
 - Each sheet has its own Undo, which lasts until the page is closed or reloaded, or another tab
   changes that sheet. It's the only way back from Start over.
 - Work is saved under a sheet's number, so a change to how sheets are dealt would put it on the

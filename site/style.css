@@ -54,6 +54,8 @@ main { display: grid; grid-template-columns: minmax(0, 1fr); gap: 1.1rem 1.25rem
 .slip h2 { margin: 0; color: var(--red); font: 700 0.75rem var(--font-sans); letter-spacing: 0.14em; text-transform: uppercase }
 .slip p { margin: 0 }
 
+dialog.confirm { background: var(--paper); color: var(--old-ink) }
+
 @media (max-width: 700px) {
   :root { scroll-padding-top: 9.5rem }
   .table { padding: 0 0.4rem 1rem }

@@ -32,6 +32,7 @@ view Page() {
       </aside>
       <Sums/>
     </main>
+    <dialog.ConfirmDialog/>
     <toasts.ToastList/>
     <tooltips.Tooltips/>
   </div>

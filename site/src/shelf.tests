@@ -68,11 +68,16 @@ test "Undo doesn't wipe out what another tab wrote while this one was at another
   expect drawn_line(one, 0).starts_with("72=7 3/")
 }
 
+fn start_over(tab: BrowserTab) {
+  tab.click(role(:button, "Start over"))
+  tab.click("Rub it all out")
+}
+
 test "starting over can be undone" {
   tab = open_tab("/")
   expect tab.is_disabled("Start over")
   tab.press("2")
-  tab.click("Start over")
+  start_over(tab)
   expect drawn_line(tab, 0).starts_with("7?")
   tab.click("Undo")
   expect drawn_line(tab, 0).starts_with("72")
@@ -81,7 +86,8 @@ test "starting over can be undone" {
 test "starting over can still be undone after a look at the next sheet" {
   tab = open_tab("/")
   tab.press("2")
-  for label in ["Start over", "Next sheet", "Previous sheet"] { tab.click(label) }
+  start_over(tab)
+  for label in ["Next sheet", "Previous sheet"] { tab.click(label) }
   tab.press("ctrl+z")
   expect drawn_line(tab, 0).starts_with("72")
 }
@@ -90,7 +96,7 @@ test "starting over can still be undone after another tab has played another she
   tab = open_tab("/?sheet=splash-1")
   other = open_tab("/?sheet=splash-2")
   tab.press("2")
-  tab.click("Start over")
+  start_over(tab)
   other.press("h")
   wait(1s)
   tab.press("ctrl+z")
@@ -99,9 +105,8 @@ test "starting over can still be undone after another tab has played another she
 
 // Does something at random to the open sheet, which may change nothing.
 fn fiddle(tab: BrowserTab, edit rng: Rng) {
-  start_over = role(:button, "Start over")
   match rng.below(6) {
-    0 => if not tab.is_disabled(start_over) { tab.click(start_over) }
+    0 => if not tab.is_disabled(role(:button, "Start over")) { start_over(tab) }
     1 => for _ in 0..3 { tab.press("h") }
     2 => tab.press("backspace")
     else => write(tab, 0, rng.below(10), 1, "{rng.below(10)}")

@@ -25,6 +25,9 @@ pub SheetId is Json
 // As it's written in an address, such as "spill-12".
 pub fn SheetId.text(self) -> Text { "{@level.name}-{@number}" }
 
+// As it's written in a sentence, such as "Spill 12".
+pub fn SheetId.title(self) -> Text { "{@level.label} {@number}" }
+
 pub fn SheetId.parse(text: Str) -> SheetId? {
   (level, number) = text.cut('-')
   SheetId {

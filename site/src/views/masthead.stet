@@ -1,6 +1,7 @@
 // The title, and the ways to another sheet.
 import browser
 import icons { Icon }
+import widgets/dialog
 import widgets/toasts
 import ../play
 import ../rules/deal { Level, SheetId, SheetNumber }
@@ -37,7 +38,7 @@ pub view Masthead() {
         aria-label="Start over"
         data-tip="Start over"
         disabled={play.notes.boxes.is_empty()}
-        on.click={start_over()}
+        on.click={ask_to_start_over()}
       >
         <Icon name={icons.rotate_ccw}/>
       </button>
@@ -64,6 +65,19 @@ view SheetLink(step: Int, label: Str, children: view()) {
   } else {
     <span class="dead-end">children()</span>
   }
+}
+
+action ask_to_start_over() {
+  skip if running
+
+  is_sure = await dialog.confirm(
+    "Start {shelf.id.title()} over?",
+    detail: "Its ink and pencil marks will be rubbed out.",
+    accept: "Rub it all out",
+    decline: "Keep my work",
+    is_destructive: true,
+  )
+  if is_sure { start_over() }
 }
 
 pub fn start_over() {
