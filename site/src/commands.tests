@@ -1,12 +1,14 @@
-import test_tabs { BrowserTab, css, open_tab }
-import ./reading { drawn_line }
+import test_tabs { BrowserTab, css, open_tab, role }
+import ./reading { drawn_line, selected }
 
 with test_tabs
 
-fn hold(tab: BrowserTab, key: Str, repeats: Int) {
-  tab.key_down(key)
-  for _ in 0..repeats { tab.key_repeat(key) }
-  tab.key_up(key)
+// Holds down a key, or a chord such as "ctrl+z".
+fn hold(tab: BrowserTab, chord: Str, repeats: Int) {
+  keys = chord.split('+').list()
+  for key in keys { tab.key_down(key) }
+  for _ in 0..repeats { tab.key_repeat(keys[keys.size - 1]) }
+  for key in reverse keys { tab.key_up(key) }
 }
 
 test "a held H opens one hint, and Shift+H goes on with it" {
@@ -30,4 +32,55 @@ test "Enter, held on the Hint button, opens one hint" {
   tab.focus("Hint")
   hold(tab, "enter", 60)
   expect tab.is_visible("Show me how") and tab.is_disabled("Undo")
+}
+
+// The work, the count of hints, the hint's stage, the selected box and the pen.
+fn state(tab: BrowserTab) -> List<Text?> {
+  [
+    tab.stored(:local, "soggy-bowling/work"),
+    tab.texts(css("aside")).join(""),
+    selected(tab),
+    tab.attribute(role(:button, "Pencil"), "aria-pressed"),
+  ]
+}
+
+// Expects that holding a chord for three repeats does just what that many `presses` would.
+fn expect_hold_is(chord: Str, presses: Int, prepare: fn(BrowserTab)) {
+  held = open_tab("/", browser: "held")
+  pressed = open_tab("/", browser: "pressed")
+  for tab in [held, pressed] { prepare(tab) }
+  before = state(held)
+  hold(held, chord, 3)
+  for _ in 0..presses { pressed.press(chord) }
+  expect state(held) == state(pressed) and state(held) != before
+}
+
+test "any key that takes a hint on takes it one stage, from any stage, however long it's held" {
+  stages = each(0..3)
+  expect_hold_is(each("h", "shift+h", "enter", "shift+enter", "space"), 1, tab => {
+    tab.focus("Hint")
+    for _ in 0..stages { tab.press("h") }
+  })
+}
+
+test "a held key switches the pencil or a candidate once" {
+  (button, chord) = each(
+    ("Hint", "p"),
+    ("Hint", "shift+p"),
+    ("Hint", "2"),
+    ("Hint", "/"),
+    ("Pencil", "enter"),
+    ("Write 2", "enter"),
+  )
+  expect_hold_is(chord, 1, tab => {
+    tab.press("p")
+    tab.focus(role(:button, button))
+  })
+}
+
+test "the arrows, Undo and Redo repeat" {
+  expect_hold_is(each("right", "ctrl+z", "ctrl+y", "ctrl+shift+z"), 4, tab => {
+    for pins in 0..10 { tab.press("{pins}") }
+    for _ in 0..5 { tab.press("ctrl+z") }
+  })
 }
