@@ -89,6 +89,9 @@ dealt again.
   would give it away.
 - Totals are erased too, but you only have to recover the rolls.
 - Hints build on your ink and ignore your pencil marks.
+- One press of a key never takes a hint more than one stage on, however long it's held. That goes
+  for `H`, and for Enter on the hint's button. A held key also switches the pencil or a candidate
+  just once. The arrows, Undo and Redo repeat. `H`, `P` and `X` work with Shift too.
 - Penciling in a box rubs out its ink. Ink only hides the pencil marks under it.
 - Ink is kept as it's typed. A number reads as a spare for as long as it clears the pins that the
   roll before it left. Without that roll it says that pins were left, so a hint calls it wrong,

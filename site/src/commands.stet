@@ -43,7 +43,9 @@ const arrows: List<Command<Action>> = Direction.all.map(direction => Command {
 const alternatives: List<Command<Action>> = [
   Command { id: :enter(:pins(0)), label: "Miss", keys: "-" },
   Command { id: :enter(:strike), label: "Strike", keys: "shift+x" },
+  Command { id: :toggle_pencil, label: "Pencil or ink", keys: "shift+p" },
   Command { id: :rub_out, label: "Rub out", keys: "delete" },
+  Command { id: :hint, label: "Hint, or more of it", keys: "shift+h" },
   Command { id: :redo, label: "Redo", keys: "mod+y" },
 ]
 
@@ -51,8 +53,19 @@ const commands = listed + digits + arrows + alternatives
 
 var listener = shortcuts.Listener()
 
+// If a held key repeated these, it would run through the hints, or flicker something on and off.
+fn is_once_per_press(wanted: Action) -> Bool {
+  match wanted {
+    :hint | :toggle_pencil => true
+    :enter(_) => pen.is_pencil
+    :move(_) | :rub_out | :close_hint | :undo | :redo => false
+  }
+}
+
 pub fn press(key: KeyEvent) {
-  match @listener.press(key, commands) else return {
+  wanted = @listener.press(key, commands) else return
+  if key.repeat and is_once_per_press(wanted) { return }
+  match wanted {
     :enter(mark) => pen.enter(mark)
     :move(direction) => pen.move(direction)
     :rub_out => pen.rub_out()
