@@ -168,3 +168,30 @@ test "damaged saves don't stop the page" {
   tab.press("2")
   expect drawn_line(tab, 0).starts_with("72")
 }
+
+fn messages(tab: BrowserTab) -> List<Text> { tab.texts(css(".toast")) }
+
+test "a level's name with capitals opens its sheet, with its work" {
+  tab = open_tab("/?sheet=spill-12")
+  tab.press("1")
+  work = drawn_line(tab, 0)
+  tab.visit("/?sheet=splash-3")
+  tab.visit(each("/?sheet=Spill-12", "/?sheet=SPILL-12"))
+  expect tab.texts(css(".league")) == ["STARLITE LANES ✦ SPILL No. 12"] and messages(tab) == []
+  expect drawn_line(tab, 0) == work and not tab.is_disabled("Start over")
+}
+
+test "an address that names no sheet says so, once" {
+  tab = open_tab("/?sheet=splash-3")
+  tab.visit(each("/?sheet=flod-3", "/?sheet=spill-0", "/?sheet=spill-1000000"))
+  expect tab.address() == "/?sheet=splash-3"
+  expect messages(tab) == ["That link named no sheet, so Splash 3 is open instead."]
+  tab.reload()
+  expect messages(tab) == []
+}
+
+test "an address with no sheet, or an empty one, gets no message" {
+  tab = open_tab("/?sheet=splash-3")
+  tab.visit(each("/", "/?sheet=", "/?sheet", "/?from=a-friend"))
+  expect tab.address() == "/?sheet=splash-3" and messages(tab) == []
+}
