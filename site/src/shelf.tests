@@ -169,7 +169,9 @@ test "damaged saves don't stop the page" {
   expect drawn_line(tab, 0).starts_with("72")
 }
 
-fn messages(tab: BrowserTab) -> List<Text> { tab.texts(css(".toast")) }
+fn messages(tab: BrowserTab) -> List<Text> {
+  tab.texts(css(".toast")).map(words => words.replace(" ×", ""))
+}
 
 test "a level's name with capitals opens its sheet, with its work" {
   tab = open_tab("/?sheet=spill-12")
@@ -185,7 +187,7 @@ test "an address that names no sheet says so, once" {
   tab = open_tab("/?sheet=splash-3")
   tab.visit(each("/?sheet=flod-3", "/?sheet=spill-0", "/?sheet=spill-1000000"))
   expect tab.address() == "/?sheet=splash-3"
-  expect messages(tab) == ["That link named no sheet, so Splash 3 is open instead."]
+  expect messages(tab) == ["That link named no sheet, so Splash 3 was opened instead."]
   tab.reload()
   expect messages(tab) == []
 }
@@ -194,4 +196,26 @@ test "an address with no sheet, or an empty one, gets no message" {
   tab = open_tab("/?sheet=splash-3")
   tab.visit(each("/", "/?sheet=", "/?sheet", "/?from=a-friend"))
   expect tab.address() == "/?sheet=splash-3" and messages(tab) == []
+}
+
+test "a link with a stray character anywhere in it says which sheet is open instead" {
+  set_time_limit(120s)
+  stray = each("x", "-", ".", "%20", "%", "%C3%A9")
+  name = "spill-12"
+  tab = open_tab("/?sheet=flood-7")
+  for at in 0..=name.size {
+    tab.visit("/?sheet={name[..at]}{stray}{name[at..]}")
+    expect messages(tab) == ["That link named no sheet, so Flood 7 was opened instead."]
+    expect tab.texts(css(".league")) == ["STARLITE LANES ✦ FLOOD No. 7"]
+  }
+}
+
+test "the message waits for a tab that was opened in the background" {
+  tab = open_tab("/?sheet=flod-3")
+  tab.hide()
+  wait(1m)
+  tab.show()
+  expect messages(tab) == ["That link named no sheet, so Splash 1 was opened instead."]
+  tab.click("Dismiss")
+  expect messages(tab) == []
 }

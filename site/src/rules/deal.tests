@@ -84,3 +84,14 @@ test "a name that isn't a sheet's is refused" {
     expect SheetId.parse(text) is none
   }
 }
+
+test "a sheet's name reads back in any mix of capitals" (id: SheetId, capitals: u8) {
+  var name = ""
+  for i, letter in id.text().bytes {
+    name.add(
+      if (Int(capitals) >> i) % 2 == 1 { "{Char(letter)}".upper_ascii() } else { "{Char(letter)}" }
+    )
+  }
+
+  expect SheetId.parse(name) == id
+}
