@@ -29,8 +29,6 @@ with a screen reader. It needs Node 22.15 or later, and Chromium for a few tests
   second box would no longer tell the checks that the frame is open.
 - **What counts as a hint in the results?** Each one that's opened does, even the same one again, and
   Start over keeps the count. It could count different hints, or start again from 0.
-- **Should a bad address say so?** `/?sheet=Spill-12` opens your latest sheet without a word, so two
-  people could think that they're on the same one.
 
 ## The rules that it keeps
 
@@ -101,6 +99,9 @@ dealt again.
   alone. It keeps the count of hints, since you've seen them.
 - Each sheet has its own Undo, which lasts until the page is closed or reloaded, or another tab
   changes that sheet. It's the only way back from Start over.
+- An address can have its level in any mix of capitals. One whose sheet can't be read opens the
+  latest sheet, with a message that says so and names it. A reload doesn't repeat the message, and
+  an address with no sheet, or an empty one, gets none.
 - Work is saved under a sheet's number, so a change to how sheets are dealt would put it on the
   wrong sheet. The pinned sheets are there to catch that.
 

@@ -31,7 +31,7 @@ pub fn SheetId.title(self) -> Text { "{@level.label} {@number}" }
 pub fn SheetId.parse(text: Str) -> SheetId? {
   (level, number) = text.cut('-')
   SheetId {
-    level: try Level.from_name(level),
+    level: try Level.from_name(level.lower_ascii()),
     number: try SheetNumber.of(try (try number).to_int()),
   }
 }
