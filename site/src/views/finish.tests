@@ -42,6 +42,29 @@ test "a full sheet with one wrong mark isn't finished, and says where to look" {
   expect tab.texts(css("#summary")) == ["Bowl Weevils scored 299. You took 1 hint."]
 }
 
+test "a hint that's opened three times is one hint" {
+  tab = open_tab("/")
+  for _ in 0..3 {
+    tab.click("Hint")
+    tab.click("Close the hint")
+  }
+
+  fill_in(tab)
+  expect tab.texts(css("#summary")) == ["Bowl Weevils scored 299. You took 1 hint."]
+}
+
+test "Start over keeps the count of hints" {
+  tab = open_tab("/")
+  for label in [
+    "Hint", "Show me how", "Write it in", "Hint", "Close the hint", "Start over", "Rub it all out",
+  ] {
+    tab.click(label)
+  }
+
+  fill_in(tab)
+  expect tab.texts(css("#summary")) == ["Bowl Weevils scored 299. You took 2 hints."]
+}
+
 test "the sheet after the last is the first" {
   id = SheetId { level: :spill, number: 999_999 }
   tab = open_with(id, solved_notes(deal(id).puzzle))
