@@ -22,14 +22,6 @@ with a screen reader. It needs Node 22.15 or later, and Chromium for a few tests
     stet test           # runs the tests
     stet release        # writes the site to site/dist
 
-## Questions for the owner
-
-- **Should the true number of pins count as wrong?** A 3 for the second roll of "7/" does, until the
-  7 is written, and can put totals in red. It could go unjudged instead, but then a number in the
-  second box would no longer tell the checks that the frame is open.
-- **What counts as a hint in the results?** Each one that's opened does, even the same one again, and
-  Start over keeps the count. It could count different hints, or start again from 0.
-
 ## The rules that it keeps
 
 **Proved,** for every sheet and whatever you've written on it:
@@ -87,13 +79,17 @@ dealt again.
   would give it away.
 - Totals are erased too, but you only have to recover the rolls.
 - Hints build on your ink and ignore your pencil marks.
+- Opening a hint counts in the results, unless it's the one that was last opened on that sheet and
+  the ink reads as it did then. The same steps and marks are the same hint, whichever of their
+  frames it points to first. Each tab remembers this until it's reloaded.
 - One press of a key never takes a hint more than one stage on, however long it's held. That goes
   for `H`, and for Enter on the hint's button. A held key also switches the pencil or a candidate
   just once. The arrows, Undo and Redo repeat. `H`, `P` and `X` work with Shift too.
 - Penciling in a box rubs out its ink. Ink only hides the pencil marks under it.
 - Ink is kept as it's typed. A number reads as a spare for as long as it clears the pins that the
-  roll before it left. Without that roll it says that pins were left, so a hint calls it wrong,
-  and adds that a ball which cleared them is written as a spare.
+  roll before it left. Without that roll it says that pins were left standing, as on a paper
+  sheet. If they weren't, a hint calls it wrong, and adds that a ball which cleared them is written
+  as a spare.
 - Start over asks first, and rubs nothing out until you say yes. Keeping the work has the focus, and
   Escape, Back or a reload keeps it too. No key reaches the sheet meanwhile. A yes clears that sheet
   alone. It keeps the count of hints, since you've seen them.

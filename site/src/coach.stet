@@ -1,6 +1,7 @@
 // The hint that's open, and how far it has been unfolded.
 import ./pen
 import ./play
+import ./rules/deal { SheetId }
 import ./rules/hints { Hint, Step, find_hint }
 import ./rules/sheet { Box, Sheet }
 import ./shelf
@@ -9,6 +10,9 @@ import ./shelf
 data Asked { hint: Hint, reading: Sheet, stage: Size = 0 }
 
 var asked: Asked? = none
+
+// Each sheet's latest hint, which can be opened again without counting.
+var last_asked = Map<SheetId, Asked>()
 
 // New ink or another sheet makes a hint out of date, though pencil marks don't.
 pub live hint: Hint? = if @asked is some(open) and open.reading == play.reading {
@@ -69,8 +73,13 @@ fn ask() {
   found =
     find_hint(play.dealt.puzzle, play.notes, pen.selected, shelf.id.level.most_ways) else return
   box = subject_of(found)
-  @asked = Asked { hint: found, reading: play.reading }
-  play.count_hint()
+  is_repeat = @last_asked.get(shelf.id) is some(last)
+    and last.reading == play.reading
+    and last.hint.is_same_as(found)
+  if not is_repeat { play.count_hint() }
+  opened = Asked { hint: found, reading: play.reading }
+  @last_asked[shelf.id] = opened
+  @asked = opened
   pen.select(box)
 
   // On a phone the hint covers the bottom of the window.

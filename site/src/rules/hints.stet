@@ -19,6 +19,15 @@ pub data Deduction { subject: Box, steps: List<Step>, answers: List<Answer> }
 
 pub type Hint = mistake(Box) | deduction(Deduction)
 
+// One sum can settle several frames, and it's the same hint whichever of them it sets out from.
+pub fn Hint.is_same_as(self, other: Hint) -> Bool {
+  if self is :deduction(one) and other is :deduction(another) {
+    return one.answers == another.answers and one.steps == another.steps
+  }
+
+  self == other
+}
+
 // There's no hint once the sheet is solved.
 pub fn find_hint(puzzle: Puzzle, notes: Notes, near: Box, most_ways: Int) -> Hint? {
   // A hint points out a mistake exactly when some mark on the sheet isn't the true games'.
