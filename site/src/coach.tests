@@ -1,10 +1,8 @@
 import json { Json }
 import random
 import test_tabs { BrowserTab, css, open_tab, role }
-import ./reading { arrows, box, drawn_line, open_with, penciled, selected, write }
+import ./reading { arrows, box, drawn_line, open_with, penciled, play_until, selected, write }
 import ./rules/deal { SheetId, deal }
-import ./rules/hints { Deduction }
-import ./rules/notes { Notes }
 import ./views/explain { explain }
 import ./views/words { spoken }
 
@@ -201,20 +199,6 @@ test "a total that can be made in two ways shows both" {
     "A strike earns 10 plus the next two rolls.",
     "So Ned's frame 9 is 7 then a spare, or 8 then 1.",
   ]
-}
-
-const corner = Box { bowler: 0, frame: 0, ball: 0 }
-
-// Follows a sheet's hints up to the first that's wanted, and gives the work so far with that hint.
-fn play_until(id: SheetId, is_wanted: fn(Deduction) -> Bool) -> (Notes, Deduction) {
-  puzzle = deal(id).puzzle
-  var notes = Notes {}
-  loop {
-    some(:deduction(next)) =
-      find_hint(puzzle, notes, corner, id.level.most_ways) else panic("the sheet has no such hint")
-    if is_wanted(next) { return (notes, next) }
-    for answer in next.answers { notes.write(answer.box, answer.mark) }
-  }
 }
 
 // explain.tests holds each explanation against the games. This is the rest of the way to the

@@ -1,8 +1,10 @@
 // Reads the sheet back from what the page has drawn.
 import json
 import test_tabs { BrowserTab, css, open_tab }
-import ./rules/deal { SheetId }
+import ./rules/deal { SheetId, deal }
+import ./rules/hints { Deduction, find_hint }
 import ./rules/notes { Notes }
+import ./rules/sheet { Box }
 
 // Boxes are counted from 0 here, as in the code.
 pub fn box(bowler: Int, frame: Int, ball: Int) -> Text { css("#box-{bowler}-{frame}-{ball}") }
@@ -47,6 +49,20 @@ pub fn open_with(id: SheetId, notes: Notes) -> BrowserTab {
   tab.store(:local, "soggy-bowling/work", work)
   tab.visit("/?sheet={id.text()}")
   tab
+}
+
+const corner = Box { bowler: 0, frame: 0, ball: 0 }
+
+// Follows a sheet's hints up to the first that's wanted, and gives the work so far with that hint.
+pub fn play_until(id: SheetId, is_wanted: fn(Deduction) -> Bool) -> (Notes, Deduction) {
+  puzzle = deal(id).puzzle
+  var notes = Notes {}
+  loop {
+    some(:deduction(next)) =
+      find_hint(puzzle, notes, corner, id.level.most_ways) else panic("the sheet has no such hint")
+    if is_wanted(next) { return (notes, next) }
+    for answer in next.answers { notes.write(answer.box, answer.mark) }
+  }
 }
 
 // Clicks a box, and presses a key.

@@ -1,4 +1,6 @@
-import test_tabs { BoundingBox, BrowserTab, css, open_tab }
+import test_tabs { BoundingBox, BrowserTab, css, open_tab, wait }
+import ../reading { box, open_with, play_until }
+import ../rules/deal { SheetId }
 
 with test_tabs
 
@@ -39,4 +41,65 @@ test "on a phone, the second hint's three marks are in sight, and its rules can 
 
   expect is_inside(tab.bounding_box(rules), tab.bounding_box(css(".words")))
   expect_in_sight(tab, width, height)
+}
+
+// The sign shrinks to nothing when it isn't wanted. It follows the scrolling by a frame.
+fn says_more(tab: BrowserTab) -> Bool {
+  wait(50ms)
+  tab.bounding_box(css(".more", text: "More below")).height > 0.0
+}
+
+// Expects a step to open at its beginning, and to say that there's more just if there is. It leaves
+// the step at its end.
+fn expect_readable(tab: BrowserTab) {
+  parts = css(".words p, .words .sum")
+  words = tab.bounding_box(css(".words"))
+  at_first = tab.bounding_boxes(parts)
+  does_fit = at_first.all(part => is_inside(part, words))
+  expect is_inside(at_first[0], words)
+  expect says_more(tab) == not does_fit
+  if does_fit { return }
+  expect is_inside(tab.bounding_box(css(".more")), words)
+  tab.scroll_by(css(".words"), 0.0, 5000.0)
+  at_last = tab.bounding_boxes(parts)
+  end = at_last[at_last.size - 1]
+  expect is_inside(BoundingBox { ..end, y: end.y + end.height, height: 0.0 }, words)
+  expect not says_more(tab)
+}
+
+// The windows are at each end of each of the page's three layouts.
+test "each step of a hint can be read, with its marks and its box in sight, in any window" {
+  set_time_limit(120s)
+  (width, height) = each((360, 640), (700, 640), (701, 640), (1099, 640), (1100, 640), (1920, 640))
+
+  // The first has the most marks of any hint on 600 sheets of each level. The second has four
+  // steps.
+  (number, marks) = each((243, 8), (2, 5))
+  id = SheetId { level: :flood, number }
+  (notes, deduction) = play_until(id, next => next.answers.size == marks)
+  tab = open_with(id, notes)
+  tab.resize(width, height)
+  tab.click(box(0, 0, 0))
+  tab.click("Hint")
+  for _ in deduction.steps {
+    tab.press("h")
+    expect_in_sight(tab, width, height)
+    expect_readable(tab)
+  }
+
+  expect tab.count(css(".answers li")) == marks
+}
+
+test "a hint that grows doesn't cover a box that was picked while it was short" {
+  set_time_limit(120s)
+  (width, height) = each((360, 640), (800, 640), (1099, 640), (1920, 640))
+  tab = open_tab("/?sheet=flood-243")
+  tab.resize(width, height)
+  tab.press("h")
+  for _ in 0..3 {
+    for _ in 0..3 { tab.press("down") }
+    tab.press("h")
+    expect_in_sight(tab, width, height)
+    tab.click("Back")
+  }
 }
