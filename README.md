@@ -50,10 +50,9 @@ with a screen reader. It needs Node 22.15 or later, and Chromium for a few tests
 
 **Where the proofs stop:** the one on Start over doesn't say what the question reads, which sheet is
 cleared, or that other code can't rub marks out. The rest are about the functions in rules/, and
-about calls that return. They
-don't show that a call can't panic or hang, that the page passes those functions the open sheet and
-its notes, or that it draws their answers. They take which frames are legal, the mark for each
-roll, and a frame's count of pins from the same code that the game uses.
+about calls that return. They don't show that a call can't panic or hang, that the page passes those
+functions the open sheet and its notes, or that it draws their answers. They take which frames are
+legal, the mark for each roll, and a frame's count of pins from the same code that the game uses.
 
 **Checked as each sheet is dealt:** more than half of its boxes and totals are erased. If not, it's
 dealt again.
@@ -70,7 +69,9 @@ dealt again.
 - That a lost total appears as soon as the frames before or after it give it, and the sums and
   bonus arrows beside the sheet.
 - That an illegal frame doesn't change how the rest of its line is judged.
-- All that the page draws and does, including the keys, saving and Undo.
+- All that the page draws and does, including the keys, addresses, saving, Undo and the count of
+  hints. What a hint keeps in sight is measured in Chromium, for hints of up to eight marks, which
+  is the most that 600 sheets of each level gave.
 
 ## Where the brief was silent
 
@@ -79,6 +80,9 @@ dealt again.
   would give it away.
 - Totals are erased too, but you only have to recover the rolls.
 - Hints build on your ink and ignore your pencil marks.
+- In any window from 360 by 640 up, "Write it in" comes with all of its marks in sight, and each
+  step opens at its beginning with the selected box in sight. Working that doesn't fit scrolls by
+  itself, and says "More below" until you reach its end.
 - Opening a hint counts in the results, unless it's the one that was last opened on that sheet and
   the ink reads as it did then. The same steps and marks are the same hint, whichever of their
   frames it points to first. Each tab remembers this until it's reloaded.

@@ -32,11 +32,22 @@ main { display: grid; grid-template-columns: minmax(0, 1fr); gap: 1.1rem 1.25rem
 @media (min-width: 1100px) {
   main { grid-template-columns: minmax(0, 1fr) 22rem; grid-template-rows: auto auto 1fr; align-items: start }
   aside { grid-area: 1 / 2 / 4 }
+  .hinting aside { position: sticky; top: 0.5rem }
+  .hinting aside > * { max-height: calc(100dvh - 5.5rem) }
 }
 
 @media (max-width: 1099px) {
   main:not(.hinting) aside { order: 1 }
   main.solved aside { order: -1 }
+}
+
+/* Otherwise a hint stays at the bottom of the window, and a box is scrolled clear of it. A wide
+   phone on its side is too low for that, so there it follows the keypad. */
+@media (max-width: 700px), (max-width: 1099px) and (min-height: 500px) {
+  .hinting aside { position: sticky; bottom: 0; z-index: 1 }
+  .hinting aside > * { max-height: 48dvh }
+  .hinting .roll { scroll-margin-bottom: calc(48dvh + 1.5rem) }
+  .toasts { --toasts-inset: 0.5rem 0.5rem auto auto }
 }
 
 /* A slip of paper beside the sheet. */
@@ -64,10 +75,7 @@ dialog.confirm { background: var(--paper); color: var(--old-ink) }
   .dock, .hinting aside { position: sticky; bottom: 0; z-index: 1; margin-inline: -0.4rem; padding: 0.5rem; background: var(--table) }
   .solved .dock { position: static }
   .hinting .dock { display: none }
-  .hinting aside > * { max-height: 48dvh }
 
-  /* A box that gets the focus is scrolled clear of whichever is there. */
+  /* A box that gets the focus is scrolled clear of the keypad. */
   .roll { scroll-margin-bottom: 10.5rem }
-  .hinting .roll { scroll-margin-bottom: calc(48dvh + 1.5rem) }
-  .toasts { --toasts-inset: 0.5rem 0.5rem auto auto }
 }

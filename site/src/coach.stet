@@ -67,6 +67,14 @@ pub fn close() {
 
 fn turn_to(next: Size) {
   if edit @asked is some(open) { open.stage = next }
+  uncover_box()
+}
+
+// A hint that opens or grows may cover the selected box. A very low window has no room for both.
+fn uncover_box() {
+  if Window.matches_media("(min-height: 500px)") {
+    Window.scroll_into_view(pen.id_of(pen.selected))
+  }
 }
 
 fn ask() {
@@ -83,7 +91,7 @@ fn ask() {
   pen.select(box)
 
   // On a phone the hint covers the bottom of the window.
-  if play.layout.is_tall { Window.scroll_to(pen.id_of(box)) }
+  if play.layout.is_tall { Window.scroll_to(pen.id_of(box)) } else { uncover_box() }
 }
 
 fn subject_of(found: Hint) -> Box {

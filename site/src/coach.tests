@@ -24,8 +24,8 @@ test "a hint says where to look, then unfolds the bonus, and only then writes" {
     "Frame 1 10 + 10 spare = 20",
     "A spare earns 10 plus the next roll.",
     "So Ned's frame 1 is 6 then a spare. Ned's frame 2 is a strike.",
-    "Ned, frame 1, second roll: a spare",
-    "Ned, frame 2, first roll: a strike",
+    "Ned, frame 1, roll 2: a spare",
+    "frame 2, roll 1: a strike",
   ]
   expect arrows(tab) == ["1-1-0"] and drawn_line(tab, 1).starts_with("6?=20 ??=50")
   tab.click("Write it in")
@@ -136,9 +136,9 @@ test "a longer hint can be stepped through both ways" {
     "Frame 9 10 + 8 spare + Frame 10 18 no bonus = 36",
     "A spare earns 10 plus the next roll. Frame 10 scores just its own two or three rolls.",
     "So Fay's frame 10 is 8 then a spare then 8.",
-    "Fay, frame 10, first roll: 8",
-    "Fay, frame 10, second roll: a spare",
-    "Fay, frame 10, third roll: 8",
+    "Fay, frame 10, roll 1: 8",
+    "frame 10, roll 2: a spare",
+    "frame 10, roll 3: 8",
   ]
   tab.click("Back")
   expect hint_words(tab) == first_step
@@ -179,7 +179,7 @@ test "a hint turns to the machine where a total was lost" {
     "Ned knocked down the rest, 34 − 17 = 17:",
     "Lou 17 + Ned ? = 34",
     "So Ned's frame 10 is 9 then a spare then 7.",
-    "Ned, frame 10, third roll: 7",
+    "Ned, frame 10, roll 3: 7",
   ]
 }
 

@@ -2,13 +2,14 @@
 import icons { Icon }
 import ../coach
 import ../play
+import ../rules/chains { Answer }
 import ../rules/hints { Deduction, Hint, Step }
 import ../rules/knowledge { Clue }
 import ../rules/mistakes { might_be_spare }
 import ./explain { explain }
 import ./phrases { mark_words }
 import ./sum_line { SumLine }
-import ./words { box_name, frames_name }
+import ./words { box_name, frames_name, short_box_name }
 
 pub view HintSlip(hint: Hint) {
   <section class="slip hint" aria-label="Hint">
@@ -34,7 +35,13 @@ pub view HintSlip(hint: Hint) {
         }
         :deduction(deduction) => <Reasoning deduction={deduction}/>
       }
+      <div class="more" aria-hidden="true">
+        <span><Icon name={icons.arrow_down}/>"More below"</span>
+      </div>
     </div>
+    if hint is :deduction(deduction) and coach.stage == coach.last_stage {
+      <Answers answers={deduction.answers}/>
+    }
     <footer>
       if coach.stage > 0 { <button on.click={coach.go_back()}>"Back"</button> }
       <button class="primary" autofocus on.click={coach.go_on()}>
@@ -58,13 +65,15 @@ view Reasoning(deduction: Deduction) {
   } else {
     <p>"Nothing else can go in this box, with the marks that the frame has."</p>
   }
-  if coach.stage == coach.last_stage {
-    <ul class="answers">
-      for answer in deduction.answers key answer.box {
-        <li>"{box_name(answer.box, play.dealt.names)}: " <b>{mark_words(answer.mark)}</b></li>
-      }
-    </ul>
-  }
+}
+
+view Answers(answers: [Answer]) {
+  <ul class="answers">
+    for i, answer in answers key answer.box {
+      name = short_box_name(answer.box, answers.get(i - 1)?.box, play.dealt.names)
+      <li>"{name}: " <b>{mark_words(answer.mark)}</b></li>
+    }
+  </ul>
 }
 
 view Nudge(deduction: Deduction) {

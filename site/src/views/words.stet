@@ -23,6 +23,12 @@ pub fn box_name(box: Box, names: [Text]) -> Text {
   "{names[box.bowler]}, frame {box.frame + 1}, {ordinal(box.ball)} roll"
 }
 
+// For a list of boxes, in which a bowler is named just once.
+pub fn short_box_name(box: Box, previous: Box?, names: [Text]) -> Text {
+  place = "frame {box.frame + 1}, roll {box.ball + 1}"
+  if previous?.bowler == box.bowler { place } else { "{names[box.bowler]}, {place}" }
+}
+
 // Such as "frame 3", "frames 3 and 4" or "frames 3 to 5", where `noun` is "frame".
 pub fn frames_name(span: Span, noun: Str) -> Text {
   match span.end - span.from {
