@@ -6,9 +6,10 @@ machine's count of the team's pins in each frame. Strikes and spares borrow from
 later frames explain earlier ones.
 
 Pick a wet box and write in it with the keypad or the keyboard (`0`–`9`, `X`, `/`, the arrows). `P`
-switches to pencil, for candidates. Totals and counts are ticked or crossed as you go, lost totals
-fill themselves in, and the paper dries. `H` gives a hint, which first says where to look, then
-unfolds the arithmetic a sum at a time, and only then offers to write the marks.
+switches to pencil, for candidates, and `F` pencils in all that a frame's marks allow. Totals and
+counts are ticked or crossed as you go, lost totals fill themselves in, and the paper dries. `H`
+gives a hint, which first says where to look, then unfolds the arithmetic a sum at a time, and only
+then offers to write the marks. You can pencil in an earlier step, and finish by yourself.
 
 There are three levels: Splash has two bowlers, Spill three and Flood four. Sheets are numbered and
 the same for everybody, so an address such as `/?sheet=spill-12` can be shared. Your work is kept
@@ -73,23 +74,50 @@ dealt again.
   hints. What a hint keeps in sight is measured in Chromium, for hints of up to eight marks, which
   is the most that 600 sheets of each level gave.
 
+## Pencil marks
+
+- They're the rolls that you still think possible in a box, if a ball was rolled there. A box with
+  none rules nothing out. Marks under ink, or in a box that your ink has closed, don't count.
+- Penciling in a box rubs out its ink. Ink only hides the pencil marks under it.
+- A penciled number is kept as it's typed, like ink. It reads, and is drawn, as a spare only while it
+  clears the pins that a dry or inked roll before it left. Either key then takes that spare out.
+- **Fill in** (`F`) works on the selected box's frame, in pencil or ink mode. Each empty box with no
+  pencil marks gets every mark that could legally go there, given the frame's dry marks and ink. A
+  box that has some keeps those that could, gains none, and stays as it is if none would be left. It
+  never looks at totals, counts or another box's pencil marks, and isn't counted as a hint. If the
+  frame can't be bowled, nothing changes, and a message says so.
+- **A hint checks them** after the ink. It blames the first box, in reading order, whose pencil marks
+  leave out its true roll, and offers to rub them out. It doesn't say which roll is missing, and
+  never blames a box in which no ball was rolled. It closes when that box's pencil marks change.
+- **Any other hint starts from them** and your ink together, and no step finds only what they already
+  show. A step may still find how a frame's boxes go together, such as that they have 7 pins in all,
+  which pencil marks can't show. If they and the frame's marks settle a box, there's no sum. The hint
+  stays open while you pencil.
+- A hint says that it relies on them if its sums would conclude anything less from the ink alone.
+  Otherwise it leaves them out of its working.
+- **Pencil it in** is offered by each step before a hint's last, when it would change something. In
+  the frames that the steps so far drew conclusions about, each empty box that they narrowed gets the
+  marks that are still possible. As with Fill in, a box that has some gains none, and is never
+  emptied. The hint stays at that step, and `H` never pencils.
+- Neither button writes ink. Each is one Undo, or none if it changed nothing.
+- Ticks, crosses, totals and the finish go by ink alone.
+
 ## Where the brief was silent
 
 - The machine's count for frame 10 includes the extra rolls. No count is ever erased.
 - A strike is written in a frame's first box. If it's erased, so is the empty box beside it, which
   would give it away.
 - Totals are erased too, but you only have to recover the rolls.
-- Hints build on your ink and ignore your pencil marks.
 - In any window from 360 by 640 up, "Write it in" comes with all of its marks in sight, and each
   step opens at its beginning with the selected box in sight. Working that doesn't fit scrolls by
   itself, and says "More below" until you reach its end.
 - Opening a hint counts in the results, unless it's the one that was last opened on that sheet and
-  the ink reads as it did then. The same steps and marks are the same hint, whichever of their
-  frames it points to first. Each tab remembers this until it's reloaded.
+  the ink reads as it did then. The same sums and marks are the same hint, whichever of their frames
+  it points to first, and whatever you've penciled since. One that blames pencil marks is the same
+  only while those marks are. Each tab remembers this until it's reloaded.
 - One press of a key never takes a hint more than one stage on, however long it's held. That goes
-  for `H`, and for Enter on the hint's button. A held key also switches the pencil or a candidate
-  just once. The arrows, Undo and Redo repeat. `H`, `P` and `X` work with Shift too.
-- Penciling in a box rubs out its ink. Ink only hides the pencil marks under it.
+  for `H`, and for Enter on the hint's button. A held key also fills in, or switches the pencil or a
+  candidate, just once. The arrows, Undo and Redo repeat. `F`, `H`, `P` and `X` work with Shift too.
 - Ink is kept as it's typed. A number reads as a spare for as long as it clears the pins that the
   roll before it left. Without that roll it says that pins were left standing, as on a paper
   sheet. If they weren't, a hint calls it wrong, and adds that a ball which cleared them is written
