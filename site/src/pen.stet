@@ -2,7 +2,7 @@
 import widgets/toasts
 import ./play
 import ./rules/marks { Mark }
-import ./rules/notes { as_scored, can_hold }
+import ./rules/notes { can_hold }
 import ./rules/sheet { Box }
 import ./shelf
 import ./views/layout { Direction }
@@ -60,13 +60,10 @@ pub fn enter(mark: Mark) {
     )
   }
 
+  // A number is kept as it's typed. Whether it makes a spare depends on a roll that may yet change.
   if @is_pencil {
-    // A number that was penciled in before it made a spare still comes out by its own key.
-    is_there = play.notes.at(box).pencil.has(mark)
-    candidate = if is_there { mark } else { as_scored(mark, box, play.reading) }
-    play.change(notes => notes.toggle_pencil(box, candidate))
+    play.change(notes => notes.toggle_pencil(box, mark, play.reading))
   } else {
-    // Ink is kept as it's typed. Whether it makes a spare depends on a roll that may yet change.
     play.change(notes => notes.write(box, mark))
   }
 }

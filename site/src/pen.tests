@@ -1,6 +1,6 @@
 import random
 import test_tabs { BrowserTab, css, open_tab }
-import ./reading { box, drawn_line, penciled, selected, write }
+import ./reading { box, drawn_line, pencil, penciled, selected, write }
 import ./rules/bowling { Frame, FrameIndex, legal_frames }
 import ./rules/marks { box_count, mark_of, written }
 
@@ -146,4 +146,26 @@ test "a candidate can be taken out after the roll before it is known" {
   tab.press("p")
   write(tab, 0, 7, 1, "7")
   expect penciled(tab, 0, 7, 1) == ""
+}
+
+test "a penciled number is a spare only while it clears the pins that an inked roll left" {
+  tab = open_tab("/")
+  write(tab, 0, 7, 0, "3")
+  pencil(tab, 0, 7, 1, "279")
+  expect penciled(tab, 0, 7, 1) == "29/"
+  write(tab, 0, 7, 0, "1")
+  expect penciled(tab, 0, 7, 1) == "27/"
+
+  // A roll that's only penciled leaves no pins.
+  pencil(tab, 0, 7, 0, "1")
+  expect penciled(tab, 0, 7, 1) == "279"
+}
+
+test "a spare that's penciled in both ways shows once, and either key takes it out" {
+  tab = open_tab("/")
+  pencil(tab, 0, 7, 1, "27/")
+  write(tab, 0, 7, 0, "3")
+  expect penciled(tab, 0, 7, 1) == "2/"
+  pencil(tab, 0, 7, 1, each("7", "/"))
+  expect penciled(tab, 0, 7, 1) == "2"
 }

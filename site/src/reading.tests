@@ -71,6 +71,12 @@ pub fn write(tab: BrowserTab, bowler: Int, frame: Int, ball: Int, key: Str) {
   tab.press(key)
 }
 
+// Takes up the pencil, presses each of these keys in a box, and puts it down again.
+pub fn pencil(tab: BrowserTab, bowler: Int, frame: Int, ball: Int, keys: Str) {
+  tab.click(box(bowler, frame, ball))
+  for key in "p{keys}p".chars { tab.press("{key}") }
+}
+
 // The ids of the boxes, totals and counts that have a class, in the order of the sheet.
 pub fn ids(tab: BrowserTab, class: Str) -> List<Text> {
   var all = List<Text>()

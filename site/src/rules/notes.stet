@@ -13,6 +13,9 @@ pub Notes is Json
 // Every mark that can be written, in the order of the keypad.
 pub const all_marks: List<Mark> = List.filled_by(10, pins => Mark.pins(pins)) + [:spare, :strike]
 
+// Gives each of these marks once, in the order of the keypad.
+pub fn in_order(marks: [Mark]) -> List<Mark> { all_marks.filter(mark => marks.has(mark)) }
+
 // No frame starts with a spare, and only the last has a strike past its first box.
 pub fn can_hold(box: Box, mark: Mark) -> Bool {
   match mark {
@@ -33,15 +36,24 @@ pub fn Notes.write(edit self, box: Box, mark: Mark) {
   @boxes.get_or_insert(box, Note {}).ink = mark
 }
 
-// Pencils a candidate in, or takes it out if it's there. Ink in the box turns back into doubt.
-pub fn Notes.toggle_pencil(edit self, box: Box, mark: Mark) {
+// Pencils a candidate in, or takes out all that read as it does. Ink in the box turns back into
+// doubt. `reading` is the sheet with the player's ink on it.
+pub fn Notes.toggle_pencil(edit self, box: Box, mark: Mark, reading: Sheet) {
   claim @at(box).ink is none
   claim every other: Box { other == box or @at(other) == (old self).at(other) }
 
   note = @at(box)
-  is_wanted = note.ink is not none or not note.pencil.has(mark)
-  pencil = all_marks.filter(other => if other == mark { is_wanted } else { note.pencil.has(other) })
+  unlike =
+    note.pencil.filter(other => as_scored(other, box, reading) != as_scored(mark, box, reading))
+  is_wanted = note.ink is not none or unlike.size == note.pencil.size
+  pencil = if is_wanted { in_order(note.pencil + [mark]) } else { unlike }
   @boxes[box] = Note { pencil }
+}
+
+// The pencil marks that count in a box, as they read.
+pub fn Notes.candidates(self, box: Box, reading: Sheet) -> List<Mark> {
+  if reading.mark(box) is not none { return [] }
+  in_order(@at(box).pencil.map(mark => as_scored(mark, box, reading)))
 }
 
 // Rubs out the ink, or the pencil marks if there's no ink.
@@ -72,7 +84,7 @@ pub fn Notes.laid_over(self, sheet: Sheet) -> Sheet {
   Sheet { lines, counts: sheet.counts }
 }
 
-// The checks, the hints and the finish all go by this reading, so none heeds a pencil mark.
+// The checks and the finish go by this reading, so neither heeds a pencil mark.
 pub proof fn pencil_is_ignored(one: Notes, other: Notes, sheet: Sheet) {
   require every box: Box { one.at(box).ink == other.at(box).ink }
   claim one.laid_over(sheet) == other.laid_over(sheet)

@@ -27,7 +27,10 @@ test "the last frame's third box closes only once the frame is known to be open"
 
 test "pencil marks keep their order, and outlast the ink over them" {
   var notes = Notes {}
-  for mark in [Mark.strike, :pins(7), :pins(2), :pins(7)] { notes.toggle_pencil(box(0, 0), mark) }
+  for mark in [Mark.strike, :pins(7), :pins(2), :pins(7)] {
+    notes.toggle_pencil(box(0, 0), mark, sheet_of("??"))
+  }
+
   notes.write(box(0, 0), :pins(2))
   notes.rub_out(box(0, 0))
   expect notes.at(box(0, 0)) == Note { pencil: [:pins(2), :strike] }
@@ -37,10 +40,21 @@ test "pencil marks keep their order, and outlast the ink over them" {
 
 test "penciling a candidate under ink brings it back, and doesn't take it out" {
   var notes = Notes {}
-  notes.toggle_pencil(box(0, 0), :pins(7))
+  notes.toggle_pencil(box(0, 0), :pins(7), sheet_of("??"))
   notes.write(box(0, 0), :pins(2))
-  notes.toggle_pencil(box(0, 0), :pins(7))
+  notes.toggle_pencil(box(0, 0), :pins(7), sheet_of("??"))
   expect notes.at(box(0, 0)) == Note { pencil: [:pins(7)] }
+}
+
+test "pencil marks don't count under ink, or in a box that ink has closed" {
+  sheet = sheet_of("??")
+  var notes = Notes {}
+  for ball in 0..2 { notes.toggle_pencil(box(0, ball), :pins(7), sheet) }
+  expect notes.candidates(box(0, 1), sheet) == [:pins(7)]
+  notes.write(box(0, 0), :strike)
+  for ball in 0..2 {
+    expect notes.candidates(box(0, ball), notes.laid_over(sheet)) == []
+  }
 }
 
 test "a 3 after a 7 is a spare" {

@@ -50,11 +50,11 @@ pub view Keypad() {
 }
 
 view MarkKey(mark: Mark) {
-  live note = play.notes.at(pen.selected)
+  live candidates = play.notes.candidates(pen.selected, play.reading)
 
   <button
     class="key"
-    aria-pressed={if pen.is_pencil { @note.ink is none and @note.pencil.has(mark) }}
+    aria-pressed={if pen.is_pencil { @candidates.has(mark) }}
     aria-label="Write {spoken(mark)}"
     disabled={pen.obstacle is not none or not can_hold(pen.selected, mark)}
     on.click={pen.enter(mark)}

@@ -12,7 +12,7 @@ pub view RollBox(box: Box) {
   live is_selected = pen.selected == box
   live is_dry = play.sheet.mark(box) is not none
   live mark = play.reading.mark(box)
-  live pencil = play.notes.at(box).pencil
+  live pencil = play.notes.candidates(box, play.reading)
   live is_illegal =
     not @is_dry and @mark is not none and play.audit.lines[box.bowler].illegal_frames.has(box.frame)
   live remark = if @is_dry {
