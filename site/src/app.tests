@@ -71,6 +71,21 @@ test "the largest sheet and its hints fit a phone, with the keypad in reach" {
   expect button.y + button.height <= 700.0
 }
 
+// The windows are at each end of the page's layouts, and where the keypad just fits on one line.
+test "Fill in is in sight with the other tools, and takes no line of its own" {
+  set_time_limit(120s)
+  tab = open_tab("/")
+  for width in [360, 700, 701, 880, 1099, 1100, 1252, 1920] {
+    tab.resize(width, 640)
+    tools = tab.bounding_boxes(css(".tools button"))
+    expect tools.size == 6 and tools.all(tool => tool.y == tools[0].y and tool.width >= 32.0)
+    expect tools.all(tool => tool.x + tool.width <= F64(width) and tool.y + tool.height <= 640.0)
+    expect not tab.overflows_horizontally(css("html"))
+    expect ["Pencil", "Fill in", "Hint"].all(label => not tab.overflows_horizontally(label))
+    if width == 880 or width == 1252 { expect tab.bounding_box(css(".marks")).y == tools[0].y }
+  }
+}
+
 test "the arrows don't take the cursor behind the keypad" {
   tab = open_tab("/?sheet=flood-4")
   tab.resize(390, 800)

@@ -11,6 +11,7 @@ pub type Action =
   | move(Direction)
   | rub_out
   | toggle_pencil
+  | fill_in
   | hint
   | close_hint
   | undo
@@ -21,6 +22,7 @@ pub const listed: List<Command<Action>> = [
   Command { id: :enter(:strike), label: "Strike", keys: "x" },
   Command { id: :enter(:spare), label: "Spare", keys: "/" },
   Command { id: :toggle_pencil, label: "Pencil or ink", keys: "p" },
+  Command { id: :fill_in, label: "Fill in", keys: "f" },
   Command { id: :rub_out, label: "Rub out", keys: "backspace" },
   Command { id: :hint, label: "Hint, or more of it", keys: "h" },
   Command { id: :close_hint, label: "Close the hint", keys: "escape" },
@@ -44,6 +46,7 @@ const alternatives: List<Command<Action>> = [
   Command { id: :enter(:pins(0)), label: "Miss", keys: "-" },
   Command { id: :enter(:strike), label: "Strike", keys: "shift+x" },
   Command { id: :toggle_pencil, label: "Pencil or ink", keys: "shift+p" },
+  Command { id: :fill_in, label: "Fill in", keys: "shift+f" },
   Command { id: :rub_out, label: "Rub out", keys: "delete" },
   Command { id: :hint, label: "Hint, or more of it", keys: "shift+h" },
   Command { id: :redo, label: "Redo", keys: "mod+y" },
@@ -53,10 +56,11 @@ const commands = listed + digits + arrows + alternatives
 
 var listener = shortcuts.Listener()
 
-// If a held key repeated these, it would run through the hints, or flicker something on and off.
+// If a held key repeated these, it would run through the hints, flicker something on and off, or
+// pile up messages.
 fn is_once_per_press(wanted: Action) -> Bool {
   match wanted {
-    :hint | :toggle_pencil => true
+    :hint | :toggle_pencil | :fill_in => true
     :enter(_) => pen.is_pencil
     :move(_) | :rub_out | :close_hint | :undo | :redo => false
   }
@@ -70,6 +74,7 @@ pub fn press(key: KeyEvent) {
     :move(direction) => pen.move(direction)
     :rub_out => pen.rub_out()
     :toggle_pencil => pen.toggle_pencil()
+    :fill_in => pen.fill_in()
     :hint => coach.go_on()
     :close_hint => coach.close()
     :undo => play.undo()

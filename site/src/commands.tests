@@ -1,5 +1,5 @@
 import test_tabs { BrowserTab, css, open_tab, role }
-import ./reading { drawn_line, selected }
+import ./reading { all_penciled, drawn_line, selected }
 
 with test_tabs
 
@@ -25,6 +25,15 @@ test "a held P takes up the pencil, and Shift+P puts it down" {
   expect tab.attribute("Pencil", "aria-pressed") == "true"
   tab.press("shift+p")
   expect tab.attribute("Pencil", "aria-pressed") == "false"
+}
+
+test "a held F or Shift+F fills in just the frame that it was pressed in" {
+  tab = open_tab("/")
+  if each(false, true) { tab.key_down("shift") }
+  tab.key_down("f")
+  tab.click(css("#box-0-1-1"))
+  for _ in 0..5 { tab.key_repeat("f") }
+  expect all_penciled(tab) == ["0-0-1 -12/"]
 }
 
 test "Enter, held on the Hint button, opens one hint" {

@@ -3,6 +3,7 @@ import widgets/toasts
 import ./play
 import ./rules/marks { Mark }
 import ./rules/notes { can_hold }
+import ./rules/pencil
 import ./rules/sheet { Box }
 import ./shelf
 import ./views/layout { Direction }
@@ -66,6 +67,16 @@ pub fn enter(mark: Mark) {
   } else {
     play.change(notes => notes.write(box, mark))
   }
+}
+
+pub fn fill_in() {
+  box = @selected
+  var filled = copy play.notes
+  if not pencil.fill_in(edit filled, box.bowler, box.frame, play.reading) {
+    return toasts.show("That frame can't be bowled as it's written, so nothing was filled in.")
+  }
+
+  play.change(notes => { notes = copy filled })
 }
 
 pub fn rub_out() {

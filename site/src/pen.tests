@@ -1,6 +1,6 @@
 import random
 import test_tabs { BrowserTab, css, open_tab }
-import ./reading { box, drawn_line, pencil, penciled, selected, write }
+import ./reading { all_penciled, box, drawn_line, pencil, penciled, selected, write }
 import ./rules/bowling { Frame, FrameIndex, legal_frames }
 import ./rules/marks { box_count, mark_of, written }
 
@@ -168,4 +168,56 @@ test "a spare that's penciled in both ways shows once, and either key takes it o
   expect penciled(tab, 0, 7, 1) == "2/"
   pencil(tab, 0, 7, 1, each("7", "/"))
   expect penciled(tab, 0, 7, 1) == "2"
+}
+
+test "Fill in goes by a frame's marks and not its total, is one Undo or none, and is saved" {
+  tab = open_tab("/")
+  ink = drawn_line(tab, 0)
+  if each(false, true) { tab.press("p") }
+  for frame in 0..4 { write(tab, 0, frame, 0, "f") }
+  filled: List<Text> = [
+    "0-0-1 -12/",
+    "0-1-1 -123456/",
+    "0-2-0 -123456789X",
+    "0-2-1 -123456789/",
+    "0-3-0 -12345678",
+  ]
+  expect all_penciled(tab) == filled and drawn_line(tab, 0) == ink
+  tab.press("f")
+  tab.click("Undo")
+  expect all_penciled(tab) == filled[..4]
+  tab.reload()
+  expect all_penciled(tab) == filled[..4]
+}
+
+test "Fill in knows the last frame's extra rolls, and says when a frame can't be bowled" {
+  tab = open_tab("/")
+  tab.click(box(1, 9, 2))
+  tab.click("Fill in")
+  filled: List<Text> = ["1-9-0 -123456789X", "1-9-1 -123456789/X", "1-9-2 -123456789/X"]
+  expect all_penciled(tab) == filled
+  write(tab, 0, 3, 0, "9")
+  tab.press("f")
+  expect tab.is_visible("That frame can't be bowled as it's written, so nothing was filled in.")
+  expect all_penciled(tab) == filled and drawn_line(tab, 0).contains(" 91=55 ")
+  tab.click("Undo")
+  expect drawn_line(tab, 0).contains(" ?1=55 ")
+}
+
+test "a Fill in that changes nothing leaves Redo as it was" {
+  tab = open_tab("/")
+  for key in ["2", "ctrl+z"] { tab.press(key) }
+  write(tab, 0, 4, 0, "f")
+  expect tab.is_disabled("Undo") and not tab.is_disabled("Redo")
+}
+
+// Lou's frame 8 is really 3 then a spare, but the ink might have been a slip for a 2.
+test "a number that Fill in keeps as a spare is still that number" {
+  tab = open_tab("/")
+  pencil(tab, 0, 7, 1, "279")
+  write(tab, 0, 7, 0, "3")
+  tab.press("f")
+  expect penciled(tab, 0, 7, 1) == "2/"
+  tab.press("2")
+  expect penciled(tab, 0, 7, 1) == "27"
 }

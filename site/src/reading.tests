@@ -40,6 +40,21 @@ pub fn penciled(tab: BrowserTab, bowler: Int, frame: Int, ball: Int) -> Text {
     .join("")
 }
 
+// Each box that has pencil marks, in reading order, such as "0-7-1 2/".
+pub fn all_penciled(tab: BrowserTab) -> List<Text> {
+  var found = List<Text>()
+  for bowler in 0..tab.count(css(".name")) {
+    for frame in 0..10 {
+      for ball in 0..3 {
+        marks = penciled(tab, bowler, frame, ball).replace("–", "-")
+        if not marks.is_empty() { found.push("{bowler}-{frame}-{ball} {marks}") }
+      }
+    }
+  }
+
+  found
+}
+
 pub fn selected(tab: BrowserTab) -> Text? { tab.attribute(css(".roll[aria-current=true]"), "id") }
 
 // Opens a sheet that already has this work on it.

@@ -50,6 +50,20 @@ pub fn Notes.toggle_pencil(edit self, box: Box, mark: Mark, reading: Sheet) {
   @boxes[box] = Note { pencil }
 }
 
+// Gives an empty box the possible marks, or if it has some, keeps just those that are possible. It
+// never takes out the last one.
+pub fn Notes.narrow_pencil(edit self, box: Box, possible: [Mark], reading: Sheet) {
+  if reading.mark(box) is not none { return }
+  pencil = @at(box).pencil
+  kept = if pencil.is_empty() {
+    possible.list()
+  } else {
+    pencil.filter(mark => possible.has(as_scored(mark, box, reading)))
+  }
+
+  if not kept.is_empty() { @boxes.get_or_insert(box, Note {}).pencil = kept }
+}
+
 // The pencil marks that count in a box, as they read.
 pub fn Notes.candidates(self, box: Box, reading: Sheet) -> List<Mark> {
   if reading.mark(box) is not none { return [] }

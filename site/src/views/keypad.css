@@ -1,5 +1,5 @@
 .keypad { display: flex; flex-wrap: wrap; gap: 0.5rem 1rem }
-.marks { display: grid; flex: 100 1 32rem; grid-template-columns: repeat(12, 1fr); gap: 0.3rem }
+.marks { display: grid; flex: 100 1 27rem; grid-template-columns: repeat(12, 1fr); gap: 0.3rem }
 .tools { display: flex; flex: 1 1 auto; gap: 0.3rem }
 
 button { height: 3rem; min-width: 0; border: 0; border-radius: 0.6rem }
@@ -8,7 +8,7 @@ button:focus-visible { outline: 3px solid var(--gold); outline-offset: 1px }
 
 .key { padding: 0; background: var(--paper); stroke: var(--ink); box-shadow: 0 3px 0 #b9ab86 }
 .key:active:enabled { translate: 0 2px; box-shadow: 0 1px 0 #b9ab86 }
-.key svg { width: 2.3rem; height: 2.3rem }
+.key svg { width: min(2.3rem, 100%); height: 2.3rem }
 .penciling .key { background: #e2e0d8; stroke: #37393f }
 .penciling .key[aria-pressed="true"] { background: var(--gold) }
 
@@ -19,4 +19,5 @@ button:focus-visible { outline: 3px solid var(--gold); outline-offset: 1px }
 @media (max-width: 700px) {
   .marks { grid-template-columns: repeat(6, 1fr) }
   button { height: 2.6rem }
+  .tools button { padding-inline: 0.5rem }
 }

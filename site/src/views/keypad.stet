@@ -23,6 +23,9 @@ pub view Keypad() {
       >
         <Icon name={icons.pencil}/>"Pencil"
       </button>
+      <button data-tip="Pencil in all that this frame allows" data-tip-keys="F" on.click={pen.fill_in()}>
+        "Fill in"
+      </button>
       <button
         aria-label="Rub out"
         data-tip="Rub out"
