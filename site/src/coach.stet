@@ -3,19 +3,26 @@ import ./pen
 import ./play
 import ./rules/deal { SheetId }
 import ./rules/hints { Hint, Step, find_hint }
+import ./rules/notes { Notes }
 import ./rules/sheet { Box, Sheet }
 import ./shelf
 
 // `reading` is the sheet that the hint is about. At `stage` 0, it only says where to look.
 data Asked { hint: Hint, reading: Sheet, stage: Size = 0 }
 
+// New ink or another sheet makes a hint out of date. Pencil marks only do if it blames them.
+fn Asked.is_current(self, reading: Sheet, notes: Notes) -> Bool {
+  if @reading != reading { return false }
+  :omission(box, candidates) = @hint else return true
+  notes.candidates(box, reading) == candidates
+}
+
 var asked: Asked? = none
 
 // Each sheet's latest hint, which can be opened again without counting.
 var last_asked = Map<SheetId, Asked>()
 
-// New ink or another sheet makes a hint out of date, though pencil marks don't.
-pub live hint: Hint? = if @asked is some(open) and open.reading == play.reading {
+pub live hint: Hint? = if @asked is some(open) and open.is_current(play.reading, play.notes) {
   open.hint
 } else {
   none
@@ -47,7 +54,7 @@ pub fn go_on() {
   open = @hint else return ask()
   if @stage < @last_stage { return turn_to(@stage + 1) }
   match open {
-    :mistake(box) => play.change(notes => notes.rub_out(box))
+    :mistake(box) | :omission(box, _) => play.change(notes => notes.rub_out(box))
     :deduction(deduction) => play.change(notes => {
       for answer in deduction.answers { notes.write(answer.box, answer.mark) }
     })
@@ -96,7 +103,7 @@ fn ask() {
 
 fn subject_of(found: Hint) -> Box {
   match found {
-    :mistake(box) => box
+    :mistake(box) | :omission(box, _) => box
     :deduction(deduction) => deduction.subject
   }
 }

@@ -1,7 +1,9 @@
 import json { Json }
 import random
 import test_tabs { BrowserTab, css, open_tab, role }
-import ./reading { arrows, box, drawn_line, open_with, penciled, play_until, selected, write }
+import ./reading {
+  arrows, box, drawn_line, open_with, pencil, penciled, play_until, selected, write,
+}
 import ./rules/deal { SheetId, deal }
 import ./views/explain { explain }
 import ./views/words { spoken }
@@ -300,4 +302,76 @@ test "the same hint counts again once the ink has changed" {
   tab = open_tab("/")
   for key in ["2", "h", "escape", "h", "1", "h"] { tab.press(key) }
   expect hints_counted(tab, "splash-1") == 2
+}
+
+// All that a hint says when it blames pencil marks.
+fn blame(box_words: Str) -> List<Text> {
+  ["A roll is missing.", "The pencil marks in {box_words} leave out the true one."]
+}
+
+// Lou's frame 8 is 3 then a spare.
+test "a penciled 7 leaves out a spare until the 3 before it is inked" {
+  tab = open_tab("/")
+  pencil(tab, 0, 7, 1, "279")
+  tab.click("Hint")
+  expect hint_words(tab) == blame("Lou, frame 8, second roll")
+  tab.click("Close the hint")
+  write(tab, 0, 7, 0, "3")
+  tab.click("Hint")
+  expect tab.is_visible("Show me how")
+  tab.click("Fill in")
+  expect penciled(tab, 0, 7, 1) == "2/"
+}
+
+// Lou's frame 9 starts with 8.
+test "wrong ink is blamed first, and then pencil marks, without giving the roll away" {
+  tab = open_tab("/")
+  pencil(tab, 0, 8, 0, "12")
+  write(tab, 1, 8, 0, "5")
+  tab.click("Hint")
+  expect tab.is_visible("The ink in Ned, frame 9, first roll is wrong.")
+  tab.click("Rub it out")
+  expect tab.count(css(".wrong, .illegal")) == 0
+  tab.click("Hint")
+  expect hint_words(tab) == blame("Lou, frame 9, first roll") and selected(tab) == "box-0-8-0"
+  tab.click("Rub them out")
+  expect tab.attribute(box(0, 8, 0), "aria-label") == "Lou, frame 9, first roll: erased"
+  tab.click("Undo")
+  expect penciled(tab, 0, 8, 0) == "12" and hint_words(tab) == []
+  write(tab, 0, 8, 0, "8")
+  tab.click("Hint")
+  expect tab.is_visible("Show me how")
+}
+
+// Lou's frame 3 is a strike.
+test "the first wrong pencil marks in reading order are blamed, but never where no ball was rolled" {
+  tab = open_tab("/")
+  pencil(tab, 0, 2, 1, "5")
+  pencil(tab, 0, 8, 0, "1")
+  pencil(tab, 1, 0, 1, "1")
+  tab.click("Hint")
+  expect hint_words(tab) == blame("Lou, frame 9, first roll")
+}
+
+test "a hint that blames pencil marks closes when they change, and counts again if they have" {
+  tab = open_tab("/")
+  pencil(tab, 0, 8, 0, "12")
+  for key in ["h", "escape", "h"] { tab.press(key) }
+  pencil(tab, 1, 8, 0, "5")
+  expect hint_words(tab) == blame("Lou, frame 9, first roll")
+  expect hints_counted(tab, "splash-1") == 1
+  pencil(tab, 0, 8, 0, "3")
+  expect hint_words(tab) == []
+  tab.click("Undo")
+  expect hint_words(tab) == []
+  tab.click("Redo")
+  tab.click("Hint")
+  expect hint_words(tab) == blame("Lou, frame 9, first roll")
+  expect hints_counted(tab, "splash-1") == 2
+}
+
+test "Fill in isn't counted as a hint" {
+  tab = open_tab("/")
+  tab.press("f")
+  expect penciled(tab, 0, 0, 1) != "" and hints_counted(tab, "splash-1") == 0
 }

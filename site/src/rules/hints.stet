@@ -1,11 +1,12 @@
-// A hint either points out wrong ink, or reasons its way to the next mark.
+// A hint either points out wrong ink or pencil marks, or reasons its way to the next mark.
 import ./bowling { Game }
 import ./chains {
   Answer, Chain, Place, after_learning, answered_places, answers_at, find_chain, narrowed_places,
   reads,
 }
 import ./knowledge { Clue, Knowledge }
-import ./mistakes { find_mistake }
+import ./marks { Mark }
+import ./mistakes { find_mistake, find_omission }
 import ./notes { Notes }
 import ./puzzle { Puzzle }
 import ./sheet { Box, Sheet }
@@ -17,7 +18,8 @@ pub data Step { clue: Clue, before: Knowledge, after: Knowledge, findings: List<
 // `subject` is the box that the hint sets out to fill. It's one of the `answers`.
 pub data Deduction { subject: Box, steps: List<Step>, answers: List<Answer> }
 
-pub type Hint = mistake(Box) | deduction(Deduction)
+// An `omission` has the pencil marks that leave out their box's true roll.
+pub type Hint = mistake(Box) | omission(box: Box, candidates: List<Mark>) | deduction(Deduction)
 
 // One sum can settle several frames, and it's the same hint whichever of them it sets out from.
 pub fn Hint.is_same_as(self, other: Hint) -> Bool {
@@ -41,7 +43,12 @@ pub fn find_hint(puzzle: Puzzle, notes: Notes, near: Box, most_ways: Int) -> Hin
   }
 
   if find_mistake(puzzle, notes) is some(box) { return :mistake(box) }
-  :deduction(try deduce(notes.laid_over(puzzle.sheet), near, most_ways))
+  reading = notes.laid_over(puzzle.sheet)
+  if find_omission(puzzle, notes) is some(box) {
+    return :omission(box, notes.candidates(box, reading))
+  }
+
+  :deduction(try deduce(reading, near, most_ways))
 }
 
 // Whether it has a mark for the box that it sets out to fill, and only for boxes that are empty.

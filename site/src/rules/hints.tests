@@ -51,16 +51,22 @@ test "hints alone rescue a sheet that's been scribbled on" (id: SheetId, seed: I
   boxes = puzzle.sheet.boxes()
   var rng = random.new(seed), notes = Notes {}
   for box in boxes {
+    while rng.chance(0.6) {
+      notes.toggle_pencil(box, all_marks[rng.below(all_marks.size)], puzzle.sheet)
+    }
+
     if rng.chance(0.3) { notes.write(box, all_marks[rng.below(all_marks.size)]) }
   }
 
-  // Each box is rubbed out at most once, and filled in at most once.
-  for _ in 0..2 * boxes.size {
+  // Each box has its ink and its pencil marks rubbed out at most once, and is filled in at most
+  // once.
+  for _ in 0..3 * boxes.size {
     audit = Audit.of(Knowledge(notes.laid_over(puzzle.sheet)))
     match find_hint(puzzle, notes, corner, id.level.most_ways) else break {
-      :mistake(box) => notes.rub_out(box)
+      :mistake(box) | :omission(box, _) => notes.rub_out(box)
       :deduction(deduction) => {
         expect audit.problem_count() == 0
+        expect deduction.answers.all(answer => answer.mark == puzzle.answer(answer.box))
         for answer in deduction.answers { notes.write(answer.box, answer.mark) }
       }
     }

@@ -1,5 +1,6 @@
-// Finds wrong ink by looking at the answers, which nothing else in a hint does.
+// Finds wrong ink and pencil marks by looking at the answers, which nothing else in a hint does.
 import ./notes { Notes }
+import ./pencil { allows }
 import ./puzzle { Puzzle }
 import ./sheet { Box, Sheet }
 
@@ -32,6 +33,13 @@ pub fn find_mistake(puzzle: Puzzle, notes: Notes) -> Box? {
   reading = notes.laid_over(puzzle.sheet)
   try reading.boxes()
     .first_where(box => reading.mark(box) is some(mark) and mark != puzzle.answer(box))
+}
+
+// Gives the first box, in reading order, whose pencil marks leave out its true roll.
+pub fn find_omission(puzzle: Puzzle, notes: Notes) -> Box? {
+  reading = notes.laid_over(puzzle.sheet)
+  try reading.boxes()
+    .first_where(box => not allows(notes.candidates(box, reading), puzzle.answer(box)))
 }
 
 // Whether a number could be the pins of a spare, which it can't read as until the roll before it is

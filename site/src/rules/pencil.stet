@@ -6,6 +6,12 @@ import ./notes { Notes, in_order }
 import ./options { Options }
 import ./sheet { Box, Sheet, boxes_in }
 
+// Whether a box's pencil marks leave room for what was written there. They say nothing of whether a
+// ball was rolled.
+pub fn allows(candidates: [Mark], mark: Mark) -> Bool {
+  candidates.is_empty() or mark == :unused or candidates.has(mark)
+}
+
 // The rolls that a box has in any of these options.
 fn possible_marks(options: Options, box: Box) -> List<Mark> {
   in_order(options.frames[box.frame].map(frame => mark_of(frame, box.frame, box.ball)))

@@ -33,6 +33,10 @@ pub view HintSlip(hint: Hint) {
             </p>
           }
         }
+        :omission(box, _) => {
+          <p class="lead">"A roll is missing."</p>
+          <p>"The pencil marks in {box_name(box, play.dealt.names)} leave out the true one."</p>
+        }
         :deduction(deduction) => <Reasoning deduction={deduction}/>
       }
       <div class="more" aria-hidden="true">
@@ -53,6 +57,7 @@ pub view HintSlip(hint: Hint) {
 
 fn next_label(hint: Hint, stage: Int, last_stage: Int) -> Str {
   if hint is :mistake(_) { return "Rub it out" }
+  if hint is :omission(_, _) { return "Rub them out" }
   if stage == last_stage { return "Write it in" }
   if stage == 0 { "Show me how" } else { "Next step" }
 }
