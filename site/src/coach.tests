@@ -5,6 +5,7 @@ import ./reading {
   arrows, box, drawn_line, open_with, pencil, penciled, play_until, selected, write,
 }
 import ./rules/deal { SheetId, deal }
+import ./rules/samples { all_but }
 import ./views/explain { explain }
 import ./views/words { spoken }
 
@@ -374,4 +375,68 @@ test "Fill in isn't counted as a hint" {
   tab = open_tab("/")
   tab.press("f")
   expect penciled(tab, 0, 0, 1) != "" and hints_counted(tab, "splash-1") == 0
+}
+
+// Flood 1, with every lost roll inked but for those in one of Roy's frames.
+fn open_but_for_roys(frame: Int) -> BrowserTab {
+  id = SheetId { level: :flood, number: 1 }
+  open_with(id, all_but(deal(id).puzzle, 1, frame))
+}
+
+test "one pencil mark in a second box doesn't say that a second ball was rolled" {
+  tab = open_but_for_roys(8)
+  pencil(tab, 1, 8, 1, each("/", "4"))
+  tab.click("Hint")
+  while not tab.is_visible("Write it in") { tab.press("h") }
+  expect tab.texts(css(".answers li")) == ["Roy, frame 9, roll 1: a strike"]
+}
+
+const notice = "This hint relies on your pencil marks."
+
+test "a hint skips the step that's been penciled, and says that it relies on that" {
+  tab = open_but_for_roys(6)
+  pencil(tab, 1, 6, 0, "67")
+  tab.click("Hint")
+  expect hint_words(tab)[1..] == ["Look at what Roy scored in frames 5 to 10.", notice]
+  tab.click("Show me how")
+  expect hint_words(tab)[..2] == ["Roy's frames 5 to 10 scored 120 − 57 = 63.", notice]
+  expect tab.texts(css(".answers li b")) == ["6", "1"]
+}
+
+test "pencil marks that settle a frame need no sum, and finish nothing until they're inked" {
+  tab = open_but_for_roys(6)
+  pencil(tab, 1, 6, 0, "6")
+  pencil(tab, 1, 6, 1, "1")
+  expect tab.count(css(".finish")) == 0 and tab.count(css("#count-6.unsettled")) == 1
+  tab.click("Hint")
+  expect hint_words(tab)[1..] == ["It comes from your pencil marks, with no sum."]
+  tab.click("Show me how")
+  expect hint_words(tab) == [
+    "This comes from your pencil marks. With the marks that the frame has, they leave nothing else.",
+    "Roy, frame 7, roll 1: 6",
+    "frame 7, roll 2: 1",
+  ]
+  tab.click("Write it in")
+  expect tab.count(css(".finish")) == 1
+}
+
+// Ned's frame 1 is 6 then a spare, and his frame 3 is out of that spare's reach.
+test "a hint that doesn't need the pencil marks reads as it did, and isn't counted again" {
+  tab = open_tab("/")
+  write(tab, 1, 1, 0, "h")
+  tab.press("h")
+  unaided = hint_words(tab)
+  tab.press("escape")
+  pencil(tab, 1, 0, 1, "2/")
+  pencil(tab, 1, 2, 0, "4x")
+  write(tab, 1, 1, 0, "f")
+  for key in ["h", "h"] { tab.press(key) }
+  expect hint_words(tab) == unaided and hints_counted(tab, "splash-1") == 1
+}
+
+test "a box that the frame's own marks settle isn't put down to the pencil" {
+  tab = open_tab("/?sheet=splash-230")
+  write(tab, 1, 8, 0, "f")
+  tab.click("Hint")
+  expect penciled(tab, 1, 8, 0) == "–" and tab.is_visible("Its own marks are enough.")
 }

@@ -8,6 +8,7 @@ import ./knowledge { Clue, Knowledge }
 import ./marks { Mark }
 import ./mistakes { find_mistake, find_omission }
 import ./notes { Notes }
+import ./pencil { leaves_room_for, with_pencil }
 import ./puzzle { Puzzle }
 import ./sheet { Box, Sheet }
 
@@ -16,15 +17,22 @@ import ./sheet { Box, Sheet }
 pub data Step { clue: Clue, before: Knowledge, after: Knowledge, findings: List<Place> }
 
 // `subject` is the box that the hint sets out to fill. It's one of the `answers`.
-pub data Deduction { subject: Box, steps: List<Step>, answers: List<Answer> }
+pub data Deduction {
+  subject: Box,
+  steps: List<Step>,
+  answers: List<Answer>,
+  relies_on_pencil: Bool,
+}
 
 // An `omission` has the pencil marks that leave out their box's true roll.
 pub type Hint = mistake(Box) | omission(box: Box, candidates: List<Mark>) | deduction(Deduction)
 
-// One sum can settle several frames, and it's the same hint whichever of them it sets out from.
+// One sum can settle several frames, and it's the same hint whichever of them it sets out from. So
+// it is after more penciling, if it still takes the same sums.
 pub fn Hint.is_same_as(self, other: Hint) -> Bool {
   if self is :deduction(one) and other is :deduction(another) {
-    return one.answers == another.answers and one.steps == another.steps
+    return one.answers == another.answers
+      and one.steps.map(step => step.clue) == another.steps.map(step => step.clue)
   }
 
   self == other
@@ -48,7 +56,7 @@ pub fn find_hint(puzzle: Puzzle, notes: Notes, near: Box, most_ways: Int) -> Hin
     return :omission(box, notes.candidates(box, reading))
   }
 
-  :deduction(try deduce(reading, near, most_ways))
+  :deduction(try deduce(reading, notes, near, most_ways))
 }
 
 // Whether it has a mark for the box that it sets out to fill, and only for boxes that are empty.
@@ -58,7 +66,11 @@ spec fn Deduction.fills_gaps_in(self, reading: Sheet) -> Bool {
 }
 
 // `reading` is the sheet with the player's ink on it.
-fn deduce(reading: Sheet, near: Box, most_ways: Int) -> Deduction? {
+fn deduce(reading: Sheet, notes: Notes, near: Box, most_ways: Int) -> Deduction? {
+  proved require every team: List<Game> {
+    if reading.fits(team) { leaves_room_for(notes, reading, team) }
+  }
+
   claim if result is some(deduction) { deduction.fills_gaps_in(reading) }
 
   // A deduction's marks are in every set of games that fits the sheet and the ink.
@@ -68,7 +80,8 @@ fn deduce(reading: Sheet, near: Box, most_ways: Int) -> Deduction? {
     }
   }
 
-  start = Knowledge(reading)
+  inked = Knowledge(reading)
+  start = with_pencil(inked, notes)
   chain = try find_chain(start, near, most_ways)
   end = after_learning(start, chain.clues, most_ways)
 
@@ -79,7 +92,29 @@ fn deduce(reading: Sheet, near: Box, most_ways: Int) -> Deduction? {
   prove chain.target.bowler < end.lines.size
   prove settled.has(chain.target)
   prove answers.has(first)
-  Deduction { subject: first.box, steps: steps_of(chain, start, settled, most_ways), answers }
+
+  // If the same sums get as far from the ink alone, the working is plainer without the pencil.
+  steps = steps_of(chain, start, settled, most_ways)
+  unaided = steps_of(chain, inked, settled, most_ways)
+  relies_on_pencil = if steps.is_empty() {
+    answers_at(inked, chain.target) != answers
+  } else {
+    any i, step in steps { step.finds_more_than(unaided[i]) }
+  }
+
+  Deduction {
+    subject: first.box,
+    steps: if relies_on_pencil { steps } else { unaided },
+    answers,
+    relies_on_pencil,
+  }
+}
+
+fn Step.finds_more_than(self, other: Step) -> Bool {
+  @findings.any(
+    place => @after.lines[place.bowler].frames[place.frame].size
+      < other.after.lines[place.bowler].frames[place.frame].size
+  )
 }
 
 fn steps_of(chain: Chain, start: Knowledge, settled: [Place], most_ways: Int) -> List<Step> {

@@ -1,7 +1,7 @@
 // What has been worked out about a sheet so far. The puzzle maker and the hints both reason here.
 import ./bowling { Frame, FrameIndex, Game, frame_count }
 import ./counts { all_allow, pins_left }
-import ./marks { Mark }
+import ./marks { Mark, allows, mark_of }
 import ./options { Options }
 import ./sheet { Box, Sheet }
 import ./spans { Span, spans_of, ways_to_score }
@@ -69,6 +69,23 @@ fn Knowledge.learn_count(edit self, bowler: Size, at: FrameIndex) -> Bool {
   left = pins_left(@lines, bowler, at, @sheet.counts[at])
   kept = @lines[bowler].frames[at].filter(frame => left.has(frame.pins()))
   @narrow(bowler, at, kept)
+}
+
+// Rules out the rolls that a box's pencil marks leave out. They have to have been checked first.
+pub fn Knowledge.heed(edit self, box: Box, candidates: [Mark]) {
+  require box.bowler < @lines.size
+  proved require every team: List<Game> {
+    if @sheet.fits(team) {
+      allows(candidates, mark_of(team[box.bowler].frames[box.frame], box.frame, box.ball))
+    }
+  }
+
+  claim @sheet == old @sheet
+
+  kept = @lines[box.bowler].frames[box.frame].filter(
+    frame => allows(candidates, mark_of(frame, box.frame, box.ball))
+  )
+  _ = @narrow(box.bowler, box.frame, kept)
 }
 
 // This is the only place where options are dropped.

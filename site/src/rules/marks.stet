@@ -42,6 +42,12 @@ pub fn mark_of(frame: Frame, at: FrameIndex, ball: Ball) -> Mark {
   on_full_rack(frame.third)
 }
 
+// Whether a box's pencil marks leave room for what was written there. They say nothing of whether a
+// ball was rolled.
+pub fn allows(candidates: [Mark], mark: Mark) -> Bool {
+  candidates.is_empty() or mark == :unused or candidates.has(mark)
+}
+
 // The marks lose nothing, so to recover them is to recover the rolls.
 pub proof fn marks_tell_frames_apart(a: Frame, b: Frame, at: FrameIndex) {
   require a.is_legal(at), b.is_legal(at)

@@ -1,6 +1,6 @@
 // Finds wrong ink and pencil marks by looking at the answers, which nothing else in a hint does.
+import ./marks { allows }
 import ./notes { Notes }
-import ./pencil { allows }
 import ./puzzle { Puzzle }
 import ./sheet { Box, Sheet }
 

@@ -1,15 +1,33 @@
 // What pencil marks rule out, and the ways to pencil in many at once. `reading` is always the sheet
 // with the player's ink on it.
-import ./bowling { FrameIndex }
-import ./marks { Mark, mark_of }
+import ./bowling { FrameIndex, Game }
+import ./knowledge { Knowledge }
+import ./marks { Mark, allows, mark_of }
 import ./notes { Notes, in_order }
 import ./options { Options }
 import ./sheet { Box, Sheet, boxes_in }
 
-// Whether a box's pencil marks leave room for what was written there. They say nothing of whether a
-// ball was rolled.
-pub fn allows(candidates: [Mark], mark: Mark) -> Bool {
-  candidates.is_empty() or mark == :unused or candidates.has(mark)
+// Whether no box's pencil marks leave out its roll in these games.
+pub spec fn leaves_room_for(notes: Notes, reading: Sheet, team: [Game]) -> Bool {
+  every box: Box {
+    if reading.has(box) {
+      frame = team[box.bowler].frames[box.frame]
+      allows(notes.candidates(box, reading), mark_of(frame, box.frame, box.ball))
+    }
+  }
+}
+
+// What the ink and the pencil marks say together, before any sum is done.
+pub fn with_pencil(inked: Knowledge, notes: Notes) -> Knowledge {
+  proved require every team: List<Game> {
+    if inked.sheet.fits(team) { leaves_room_for(notes, inked.sheet, team) }
+  }
+
+  claim result.sheet == inked.sheet
+
+  var known = copy inked
+  for box in inked.sheet.boxes() { known.heed(box, notes.candidates(box, inked.sheet)) }
+  known
 }
 
 // The rolls that a box has in any of these options.

@@ -1,7 +1,8 @@
 // Lets a test write a game as a scorer would.
+import random { Rng }
 import ./bowling { Game, legal_frames }
 import ./marks { Mark, written }
-import ./notes { Notes }
+import ./notes { Note, Notes, all_marks, can_hold, in_order }
 import ./puzzle { Puzzle }
 import ./sheet { Cell, Line }
 
@@ -53,4 +54,35 @@ pub fn solved_notes(puzzle: Puzzle) -> Notes {
   var notes = Notes {}
   for box in puzzle.sheet.boxes() { notes.write(box, puzzle.answer(box)) }
   notes
+}
+
+// Inks every lost roll rightly, but for those of one frame.
+pub fn all_but(puzzle: Puzzle, bowler: Int, frame: Int) -> Notes {
+  var notes = Notes {}
+  for box in puzzle.sheet.boxes() {
+    is_lost = puzzle.sheet.mark(box) is none and puzzle.answer(box) != :unused
+    if is_lost and (box.bowler, box.frame) != (bowler, frame) {
+      notes.write(box, puzzle.answer(box))
+    }
+  }
+
+  notes
+}
+
+// Pencils some of the empty boxes at random, but never leaves out a true roll.
+pub fn pencil_rightly(edit notes: Notes, puzzle: Puzzle, edit rng: Rng) {
+  reading = (copy notes).laid_over(puzzle.sheet)
+  (share_of_boxes, share_of_marks) = (rng.float(), rng.float())
+  for box in reading.boxes() {
+    if reading.mark(box) is not none or not rng.chance(share_of_boxes) { continue }
+    var marks = List<Mark>()
+    for mark in all_marks {
+      if can_hold(box, mark) and rng.chance(share_of_marks) { marks.push(mark) }
+    }
+
+    // A box that would have just its true roll gets a decoy, so that there are sums left to do.
+    if puzzle.answer(box) != :unused { marks.push(puzzle.answer(box)) }
+    if marks.size == 1 { marks.push(:pins(rng.below(10))) }
+    notes.boxes[box] = Note { pencil: in_order(marks) }
+  }
 }

@@ -1,12 +1,14 @@
 import random
+import ../rules/bowling { Frame }
 import ../rules/deal { Deal, Level, SheetId, deal }
 import ../rules/hints { find_hint }
 import ../rules/knowledge { Clue, Knowledge }
 import ../rules/chains { after_learning, narrowed_places }
+import ../rules/marks { mark_of }
 import ../rules/notes { Notes }
 import ../rules/options { Options }
-import ../rules/samples { line }
-import ../rules/sheet { Box, Sheet }
+import ../rules/samples { line, pencil_rightly }
+import ../rules/sheet { Box, Sheet, boxes_in }
 import ./skeptic { expect_true, is_true_of, read_remark, rolls_of }
 
 fn text_of(explanation: Explanation) -> Text {
@@ -100,8 +102,19 @@ fn expect_known(sentences: [Text], known: Knowledge, dealt: Deal) {
   }
 }
 
+// Whether the marks in a frame's boxes, in ink and in pencil, leave this way to bowl it.
+fn is_left_open(frame: Frame, place: Place, notes: Notes, reading: Sheet) -> Bool {
+  boxes_in(place.bowler, place.frame).all(box => {
+    mark = mark_of(frame, box.frame, box.ball)
+    if reading.mark(box) is some(written) { return written == mark }
+    penciled = notes.candidates(box, reading)
+    penciled.is_empty() or penciled.has(mark) or mark == :unused
+  })
+}
+
 // A reader who knows only the premises that are printed should find no more ways than are listed.
-fn expect_enough_premises(explanation: Explanation, step: Step, dealt: Deal) {
+// If the hint says that it relies on pencil marks, they look at those in the frames that it names.
+fn expect_enough_premises(explanation: Explanation, step: Step, dealt: Deal, relied_on: Notes?) {
   :totals(_, span) = step.clue else return
   var told = Options.of(line("??"))
   for sentence in explanation.premises {
@@ -109,21 +122,27 @@ fn expect_enough_premises(explanation: Explanation, step: Step, dealt: Deal) {
     told.frames[remark.number - 1].retain(
       frame => is_true_of(remark.phrase, rolls_of(frame, remark.number))
     )
+    if relied_on is some(notes) {
+      place = Place { bowler: remark.bowler, frame: remark.number - 1 }
+      told.frames[place.frame].retain(frame => is_left_open(frame, place, notes, step.before.sheet))
+    }
   }
 
   expect ways_to_score(explanation.total, span, told)?.size == explanation.sums.size
 }
 
+fn expect_true_step(step: Step, dealt: Deal, relied_on: Notes?) {
+  explanation = explain(step, dealt.names)
+  expect_true(explanation, dealt)
+  expect_known(explanation.premises, step.before, dealt)
+  expect_known(explanation.conclusions, step.after, dealt)
+  expect_enough_premises(explanation, step, dealt, relied_on)
+}
+
 fn expect_true_hints(dealt: Deal, notes: Notes, near: Box) {
   steps = steps_to_solve(dealt, notes, near)
   expect not steps.is_empty()
-  for step in steps {
-    explanation = explain(step, dealt.names)
-    expect_true(explanation, dealt)
-    expect_known(explanation.premises, step.before, dealt)
-    expect_known(explanation.conclusions, step.after, dealt)
-    expect_enough_premises(explanation, step, dealt)
-  }
+  for step in steps { expect_true_step(step, dealt, none) }
 }
 
 // Flood's sheets 61 and 190 once spoke of a third roll in an open frame.
@@ -145,4 +164,54 @@ test "so it is on any sheet, wherever the player has got to" (id: SheetId, seed:
   }
 
   expect_true_hints(dealt, notes, boxes[rng.below(boxes.size)])
+}
+
+// Expects a step to say something that the player couldn't have read off the sheet.
+fn expect_news(explanation: Explanation, notes: Notes, dealt: Deal) {
+  reading = notes.laid_over(dealt.puzzle.sheet)
+  expect explanation.conclusions.any(sentence => {
+    remark = read_remark(sentence, dealt)
+    place = Place { bowler: remark.bowler, frame: remark.number - 1 }
+    legal_at(place.frame).any(
+      frame => is_left_open(frame, place, notes, reading)
+        and not is_true_of(remark.phrase, rolls_of(frame, remark.number))
+    )
+  })
+}
+
+fn expect_true_hints_from_pencil(id: SheetId, seed: Int) {
+  dealt = deal(id)
+  var rng = random.new(seed), notes = Notes {}
+  pencil_rightly(edit notes, dealt.puzzle, edit rng)
+  while find_hint(dealt.puzzle, notes, corner, id.level.most_ways) is some(:deduction(next)) {
+    for step in next.steps {
+      expect_true_step(step, dealt, if next.relies_on_pencil { notes } else { none })
+      expect_news(explain(step, dealt.names), notes, dealt)
+    }
+
+    // A hint that doesn't own up to the pencil has to follow from the ink alone.
+    if not next.relies_on_pencil {
+      inked = Knowledge(notes.laid_over(dealt.puzzle.sheet))
+      unaided = after_learning(inked, next.steps.map(step => step.clue), id.level.most_ways)
+      expect next.steps.is_empty() or next.steps[0].before == inked
+      expect next.answers.all(answer => unaided.settled_mark(answer.box) == answer.mark)
+    }
+
+    for answer in next.answers { notes.write(answer.box, answer.mark) }
+  }
+
+  expect dealt.puzzle.is_solved_by(notes)
+}
+
+test "so it is with any right pencil marks, and each step goes beyond them" (
+  id: SheetId,
+  seed: Int,
+) {
+  set_time_limit(120s)
+  expect_true_hints_from_pencil(id, seed)
+}
+
+// Words can't say exactly what a third box leaves open when it has both numbers and a spare.
+test "a step may need the pencil marks themselves, as well as its words for them" {
+  expect_true_hints_from_pencil(SheetId { level: :flood, number: 3 }, 37)
 }

@@ -6,6 +6,7 @@ footer { display: flex; justify-content: end; gap: 0.5rem; margin-top: 0.25rem }
 .words { display: flex; flex-direction: column; gap: 0.55rem; overflow-y: auto }
 .lead { font: 700 1.15rem/1.3 var(--font-heading); text-wrap: balance }
 .rules { color: #4c5556; font-size: 0.8rem }
+.notice { font-style: italic }
 .conclusions { font-weight: 600 }
 
 .answers {

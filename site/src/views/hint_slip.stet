@@ -66,7 +66,11 @@ view Reasoning(deduction: Deduction) {
   if coach.stage == 0 {
     <Nudge deduction={deduction}/>
   } else if coach.step is some(step) {
-    <StepWorking step={step}/>
+    <StepWorking step={step} relies_on_pencil={deduction.relies_on_pencil}/>
+  } else if deduction.relies_on_pencil {
+    <p>
+      "This comes from your pencil marks. With the marks that the frame has, they leave nothing else."
+    </p>
   } else {
     <p>"Nothing else can go in this box, with the marks that the frame has."</p>
   }
@@ -88,12 +92,18 @@ view Nudge(deduction: Deduction) {
     "You can work out a roll in {play.dealt.names[@box.bowler]}'s frame {@box.frame + 1}."
   </p>
   match deduction.steps {
+    [] if deduction.relies_on_pencil => <p>"It comes from your pencil marks, with no sum."</p>
     [] => <p>"Its own marks are enough."</p>
     [only] => <p>"Look at {clue_name(only.clue, play.dealt.names)}."</p>
     [first, ..] => <p>
       "It takes {deduction.steps.size} steps. Start with {clue_name(first.clue, play.dealt.names)}."
     </p>
   }
+  if deduction.relies_on_pencil and not deduction.steps.is_empty() { <PencilNotice/> }
+}
+
+view PencilNotice() {
+  <p class="notice">"This hint relies on your pencil marks."</p>
 }
 
 fn clue_name(clue: Clue, names: [Text]) -> Text {
@@ -103,10 +113,11 @@ fn clue_name(clue: Clue, names: [Text]) -> Text {
   }
 }
 
-view StepWorking(step: Step) {
+view StepWorking(step: Step, relies_on_pencil: Bool) {
   live working = explain(step, play.dealt.names)
 
   <p class="lead">{@working.evidence}</p>
+  if relies_on_pencil { <PencilNotice/> }
   if not @working.premises.is_empty() { <p class="premises">{@working.premises.join(" ")}</p> }
   <p>{@working.reasoning}</p>
   for i, terms in @working.sums key i { <SumLine terms={terms} total={@working.total}/> }

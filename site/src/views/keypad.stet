@@ -23,7 +23,11 @@ pub view Keypad() {
       >
         <Icon name={icons.pencil}/>"Pencil"
       </button>
-      <button data-tip="Pencil in all that this frame allows" data-tip-keys="F" on.click={pen.fill_in()}>
+      <button
+        data-tip="Pencil in all that this frame allows"
+        data-tip-keys="F"
+        on.click={pen.fill_in()}
+      >
         "Fill in"
       </button>
       <button
