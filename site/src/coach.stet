@@ -43,6 +43,18 @@ pub live last_stage = if @hint is some(:deduction(deduction)) {
   0
 }
 
+// The notes as "Pencil it in" would leave them. Only the steps before the last have it.
+live penciled_in: Notes = {
+  var notes = copy play.notes
+  if @hint is some(:deduction(deduction)) and 0 < @stage < @last_stage {
+    deduction.pencil_in(edit notes, @stage - 1)
+  }
+
+  notes
+}
+
+pub live can_pencil_in = @penciled_in != play.notes
+
 task forget_old_hint {
   restart on @hint is none
 
@@ -61,6 +73,11 @@ pub fn go_on() {
   }
 
   close()
+}
+
+pub fn pencil_in() {
+  penciled = @penciled_in
+  play.change(notes => { notes = copy penciled })
 }
 
 pub fn go_back() {

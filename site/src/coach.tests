@@ -2,10 +2,10 @@ import json { Json }
 import random
 import test_tabs { BrowserTab, css, open_tab, role }
 import ./reading {
-  arrows, box, drawn_line, open_with, pencil, penciled, play_until, selected, write,
+  all_penciled, arrows, box, drawn_line, open_but_for_roys, open_with, pencil, penciled, play_until,
+  selected, write,
 }
 import ./rules/deal { SheetId, deal }
-import ./rules/samples { all_but }
 import ./views/explain { explain }
 import ./views/words { spoken }
 
@@ -377,12 +377,6 @@ test "Fill in isn't counted as a hint" {
   expect penciled(tab, 0, 0, 1) != "" and hints_counted(tab, "splash-1") == 0
 }
 
-// Flood 1, with every lost roll inked but for those in one of Roy's frames.
-fn open_but_for_roys(frame: Int) -> BrowserTab {
-  id = SheetId { level: :flood, number: 1 }
-  open_with(id, all_but(deal(id).puzzle, 1, frame))
-}
-
 test "one pencil mark in a second box doesn't say that a second ball was rolled" {
   tab = open_but_for_roys(8)
   pencil(tab, 1, 8, 1, each("/", "4"))
@@ -439,4 +433,51 @@ test "a box that the frame's own marks settle isn't put down to the pencil" {
   write(tab, 1, 8, 0, "f")
   tab.click("Hint")
   expect penciled(tab, 1, 8, 0) == "–" and tab.is_visible("Its own marks are enough.")
+}
+
+test "a hint's first step can be penciled in, as one Undo, and its last can't" {
+  tab = open_but_for_roys(6)
+  ink = drawn_line(tab, 1)
+  tab.click("Hint")
+  expect not tab.is_visible("Pencil it in")
+  tab.click("Show me how")
+  first_step = hint_words(tab)
+  expect first_step.has("So Roy's frame 7 has 7 pins in all.")
+  tab.click("Pencil it in")
+  expect all_penciled(tab) == ["1-6-0 -1234567", "1-6-1 -1234567"] and drawn_line(tab, 1) == ink
+  expect tab.is_visible("Hint, step 1 of 2") and hint_words(tab) == first_step
+  expect not tab.is_visible("Pencil it in") and tab.is_focused("Next step")
+  tab.click("Undo")
+  expect all_penciled(tab) == [] and tab.is_disabled("Undo") and tab.is_visible("Pencil it in")
+  tab.press("h")
+  expect tab.is_visible("Write it in") and not tab.is_visible("Pencil it in")
+  expect all_penciled(tab) == []
+}
+
+test "a step that's penciled in is saved, and its hint isn't counted again" {
+  tab = open_but_for_roys(6)
+  for label in ["Hint", "Show me how", "Pencil it in", "Close the hint", "Hint"] {
+    tab.click(label)
+  }
+
+  expect hints_counted(tab, "flood-1") == 1 and not tab.is_visible(notice)
+  tab.reload()
+  expect all_penciled(tab) == ["1-6-0 -1234567", "1-6-1 -1234567"]
+}
+
+test "Pencil it in adds nothing to marks made since the hint opened, and never empties a box" {
+  tab = open_but_for_roys(6)
+  for key in ["h", "h"] { tab.press(key) }
+  pencil(tab, 1, 6, 0, "369x")
+  pencil(tab, 1, 6, 1, "9/")
+  tab.click("Pencil it in")
+  expect all_penciled(tab) == ["1-6-0 36", "1-6-1 9/"] and not tab.is_visible("Pencil it in")
+}
+
+test "a step that relies on pencil marks can be penciled in too" {
+  tab = open_but_for_roys(6)
+  pencil(tab, 1, 6, 0, "2345678")
+  for label in ["Hint", "Show me how", "Pencil it in"] { tab.click(label) }
+  expect hint_words(tab).has("So Roy's frame 7 is 4 then 5, or 5 then 3, or 6 then 1.")
+  expect all_penciled(tab) == ["1-6-0 456", "1-6-1 135"] and tab.is_visible(notice)
 }

@@ -1,5 +1,5 @@
 import test_tabs { BrowserTab, css, open_tab, role }
-import ./reading { all_penciled, drawn_line, selected }
+import ./reading { all_penciled, drawn_line, open_but_for_roys, selected }
 
 with test_tabs
 
@@ -41,6 +41,14 @@ test "Enter, held on the Hint button, opens one hint" {
   tab.focus("Hint")
   hold(tab, "enter", 60)
   expect tab.is_visible("Show me how") and tab.is_disabled("Undo")
+}
+
+test "Enter, held on Pencil it in, leaves the hint at its step" {
+  tab = open_but_for_roys(6)
+  for key in ["h", "h"] { tab.press(key) }
+  tab.focus("Pencil it in")
+  hold(tab, "enter", 5)
+  expect all_penciled(tab).size == 2 and tab.is_visible("Hint, step 1 of 2")
 }
 
 // The work, the count of hints, the hint's stage, the selected box and the pen.

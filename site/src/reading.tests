@@ -4,6 +4,7 @@ import test_tabs { BrowserTab, css, open_tab }
 import ./rules/deal { SheetId, deal }
 import ./rules/hints { Deduction, find_hint }
 import ./rules/notes { Notes }
+import ./rules/samples { all_but }
 import ./rules/sheet { Box }
 
 // Boxes are counted from 0 here, as in the code.
@@ -64,6 +65,12 @@ pub fn open_with(id: SheetId, notes: Notes) -> BrowserTab {
   tab.store(:local, "soggy-bowling/work", work)
   tab.visit("/?sheet={id.text()}")
   tab
+}
+
+// Flood 1, with every lost roll inked but for those in one of Roy's frames.
+pub fn open_but_for_roys(frame: Int) -> BrowserTab {
+  id = SheetId { level: :flood, number: 1 }
+  open_with(id, all_but(deal(id).puzzle, 1, frame))
 }
 
 const corner = Box { bowler: 0, frame: 0, ball: 0 }

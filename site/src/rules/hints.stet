@@ -8,7 +8,7 @@ import ./knowledge { Clue, Knowledge }
 import ./marks { Mark }
 import ./mistakes { find_mistake, find_omission }
 import ./notes { Notes }
-import ./pencil { leaves_room_for, with_pencil }
+import ./pencil { leaves_room_for, pencil_narrowed, with_pencil }
 import ./puzzle { Puzzle }
 import ./sheet { Box, Sheet }
 
@@ -36,6 +36,16 @@ pub fn Hint.is_same_as(self, other: Hint) -> Bool {
   }
 
   self == other
+}
+
+// Pencils in what the steps up to `last` have found, in the frames that they drew conclusions
+// about.
+pub fn Deduction.pencil_in(self, edit notes: Notes, last: Size) {
+  require last < @steps.size
+
+  for place in @steps[..=last].flat_map(step => step.findings) {
+    pencil_narrowed(edit notes, place.bowler, place.frame, @steps[0].before, @steps[last].after)
+  }
 }
 
 // There's no hint once the sheet is solved.

@@ -1,8 +1,9 @@
 import random
 import ./audit { Audit }
 import ./deal { Level, SheetId, deal }
+import ./marks { mark_of }
 import ./notes { Notes, all_marks }
-import ./samples { solved_notes }
+import ./samples { pencil_rightly, solved_notes }
 
 const corner = Box { bowler: 0, frame: 0, ball: 0 }
 
@@ -88,4 +89,47 @@ test "of two hints as short as each other, the nearer is given" {
   near = Box { bowler: 1, frame: 6, ball: 1 }
   expect find_hint(puzzle, Notes {}, near, 2) is some(:deduction(deduction))
     and deduction.answers == [Answer { box: near, mark: :pins(1) }]
+}
+
+fn is_possible(mark: Mark, box: Box, known: Knowledge) -> Bool {
+  known.lines[box.bowler].frames[box.frame].any(
+    frame => mark_of(frame, box.frame, box.ball) == mark
+  )
+}
+
+// What a box should show once these steps are penciled in, from the ticket's words.
+fn marks_after(steps: [Step], box: Box, had: List<Mark>) -> List<Mark> {
+  (start, now) = (steps[0].before, steps[steps.size - 1].after)
+  is_covered = steps.any(step => step.findings.has(Place { bowler: box.bowler, frame: box.frame }))
+  is_narrowed =
+    all_marks.any(mark => is_possible(mark, box, start) and not is_possible(mark, box, now))
+  left = all_marks.filter(mark => is_possible(mark, box, now) and (had.is_empty() or had.has(mark)))
+  if is_covered and is_narrowed and not left.is_empty() { left } else { had }
+}
+
+test "any step pencils just what the steps so far have narrowed, and keeps each true roll" (
+  number: u16,
+  seed: Int,
+) {
+  set_time_limit(120s)
+  puzzle = deal(SheetId { level: :flood, number: Int(number) + 1 }).puzzle
+  var rng = random.new(seed), notes = Notes {}
+  pencil_rightly(edit notes, puzzle, edit rng)
+  while find_hint(puzzle, notes, corner, Level.flood.most_ways) is some(:deduction(deduction)) {
+    reading = notes.laid_over(puzzle.sheet)
+    for last in 0..deduction.steps.size - 1 {
+      if rng.chance(0.3) { continue }
+      before = copy notes
+      deduction.pencil_in(edit notes, last)
+      expect find_omission(puzzle, notes) is none and notes.laid_over(puzzle.sheet) == reading
+      for box in reading.boxes() {
+        had = before.candidates(box, reading)
+        expect notes.candidates(box, reading) == marks_after(deduction.steps[..=last], box, had)
+      }
+    }
+
+    for answer in deduction.answers { notes.write(answer.box, answer.mark) }
+  }
+
+  expect puzzle.is_solved_by(notes)
 }

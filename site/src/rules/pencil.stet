@@ -45,3 +45,19 @@ pub fn fill_in(edit notes: Notes, bowler: Size, at: FrameIndex, reading: Sheet) 
 
   true
 }
+
+// Pencils in what's left in each of a frame's boxes that has been narrowed since the `start`.
+pub fn pencil_narrowed(
+  edit notes: Notes,
+  bowler: Size,
+  at: FrameIndex,
+  start: Knowledge,
+  now: Knowledge,
+) {
+  for box in boxes_in(bowler, at) {
+    possible = possible_marks(now.lines[bowler], box)
+    if possible != possible_marks(start.lines[bowler], box) {
+      notes.narrow_pencil(box, possible, now.sheet)
+    }
+  }
+}

@@ -2,6 +2,7 @@
 .hint { grid-template-rows: auto minmax(2.75rem, 1fr); overflow-y: auto; border-top: 5px solid var(--gold); padding-top: 0.4rem }
 header { display: flex; align-items: center; justify-content: space-between }
 footer { display: flex; justify-content: end; gap: 0.5rem; margin-top: 0.25rem }
+.pencil-in { margin-inline-end: auto }
 
 .words { display: flex; flex-direction: column; gap: 0.55rem; overflow-y: auto }
 .lead { font: 700 1.15rem/1.3 var(--font-heading); text-wrap: balance }

@@ -47,12 +47,21 @@ pub view HintSlip(hint: Hint) {
       <Answers answers={deduction.answers}/>
     }
     <footer>
+      if coach.can_pencil_in {
+        <button class="pencil-in" on.click={pencil_in()}>"Pencil it in"</button>
+      }
       if coach.stage > 0 { <button on.click={coach.go_back()}>"Back"</button> }
-      <button class="primary" autofocus on.click={coach.go_on()}>
+      <button id="go-on" class="primary" autofocus on.click={coach.go_on()}>
         {next_label(hint, coach.stage, coach.last_stage)}
       </button>
     </footer>
   </section>
+}
+
+// The button goes once it's pressed, so it hands the focus on.
+fn pencil_in() {
+  coach.pencil_in()
+  Window.focus("go-on")
 }
 
 fn next_label(hint: Hint, stage: Int, last_stage: Int) -> Str {

@@ -1,5 +1,5 @@
 import test_tabs { BoundingBox, BrowserTab, css, open_tab, wait }
-import ../reading { box, open_with, play_until }
+import ../reading { box, open_but_for_roys, open_with, play_until }
 import ../rules/deal { SheetId }
 
 with test_tabs
@@ -19,6 +19,8 @@ fn expect_in_sight(tab: BrowserTab, width: Int, height: Int) {
   cursor = tab.bounding_box(css(".roll[aria-current=true]"))
   expect is_inside(slip, window) and is_inside(cursor, window)
   expect tab.bounding_boxes(css("aside, .pinned svg")).all(cover => not cover.overlaps(cursor))
+  buttons = tab.bounding_boxes(css(".hint footer button"))
+  expect buttons.all(button => is_inside(button, slip) and button.y == buttons[0].y)
   if tab.is_visible("Write it in") {
     above_buttons = BoundingBox { ..slip, height: tab.bounding_box("Write it in").y - slip.y }
     expect is_inside(tab.bounding_box("Write it in"), slip)
@@ -102,4 +104,18 @@ test "a hint that grows doesn't cover a box that was picked while it was short" 
     expect_in_sight(tab, width, height)
     tab.click("Back")
   }
+}
+
+test "a step's three buttons and its box are in sight, and Pencil it in leaves the others in place" {
+  set_time_limit(120s)
+  (width, height) = each((360, 640), (701, 640), (1100, 640))
+  tab = open_but_for_roys(6)
+  tab.resize(width, height)
+  for label in ["Hint", "Show me how"] { tab.click(label) }
+  expect tab.texts(css(".hint footer button")) == ["Pencil it in", "Back", "Next step"]
+  expect_in_sight(tab, width, height)
+  back = tab.bounding_box("Back")
+  tab.click("Pencil it in")
+  expect_in_sight(tab, width, height)
+  expect tab.bounding_box("Back") == back
 }
