@@ -1,5 +1,5 @@
 import test_tabs { BoundingBox, BrowserTab, css, open_tab, wait }
-import ../reading { box, open_but_for_roys, open_with, play_until }
+import ../reading { box, open_but_for_roys, open_with, pencil, play_until }
 import ../rules/deal { SheetId }
 
 with test_tabs
@@ -118,4 +118,37 @@ test "a step's three buttons and its box are in sight, and Pencil it in leaves t
   tab.click("Pencil it in")
   expect_in_sight(tab, width, height)
   expect tab.bounding_box("Back") == back
+}
+
+// No one sum on 2,000 Flood sheets reaches more lost rolls than these, which are all on one line.
+const longest_run: List<(Int, Int, Text)> = [
+  (0, 0, "9x"), (1, 1, "13"), (2, 1, "0/"), (3, 0, "07"), (3, 1, "15"), (4, 0, "2x"), (5, 1, "1/"),
+  (6, 0, "5x"), (7, 0, "3x"), (8, 0, "4x"), (9, 0, "0x"), (9, 1, "79"), (9, 2, "1"),
+]
+
+test "pencil marks can let one sum settle thirteen marks, which are all in sight" {
+  set_time_limit(120s)
+  tab = open_tab("/?sheet=flood-738")
+  for (frame, ball, keys) in longest_run { pencil(tab, 3, frame, ball, keys) }
+  for (width, height) in [
+    (360, 640), (700, 640), (701, 640), (1099, 640), (1100, 640), (1920, 640),
+  ] {
+    tab.resize(width, height)
+    tab.click(box(3, 0, 0))
+    for label in ["Hint", "Show me how"] { tab.click(label) }
+    expect tab.count(css(".answers li")) == longest_run.size
+    expect_in_sight(tab, width, height)
+    expect_readable(tab)
+    tab.press("escape")
+  }
+}
+
+test "on a phone, a hint brings the pencil marks that it blames into sight" {
+  tab = open_tab("/")
+  tab.resize(360, 640)
+  pencil(tab, 0, 8, 0, "12")
+  tab.click(box(0, 0, 0))
+  tab.click("Hint")
+  expect tab.is_visible("Rub them out")
+  expect_in_sight(tab, 360, 640)
 }
