@@ -58,6 +58,21 @@ test "the page teaches the bonus rules as the brief gives them" {
   }
 }
 
+test "the help explains the pencil, and lists F" {
+  tab = open_tab("/")
+  tab.click("How to play")
+  for rule in [
+    "Pencil marks are the rolls that you still think possible in a box, if a ball was rolled there.",
+    "Fill in pencils every mark that could legally go",
+    "A hint checks your ink, and then your pencil marks.",
+    "Pencil it in keeps what a hint has found",
+  ] {
+    expect tab.has_text(css(".help"), rule)
+  }
+
+  expect tab.texts(css(".help kbd")).has("F")
+}
+
 test "the largest sheet and its hints fit a phone, with the keypad in reach" {
   tab = open_tab("/?sheet=flood-4")
   tab.resize(360, 700)

@@ -42,6 +42,30 @@ pub view Help(on.close) {
     <p>
       "The white tape has the pins that the whole team knocked down in each frame, with no bonuses. Frame 10 includes the extra rolls."
     </p>
+    <h3>"The pencil"</h3>
+    <ul>
+      <li>
+        <b>"Pencil marks"</b>
+        " are the rolls that you still think possible in a box, if a ball was rolled there. A box with none rules nothing out. Marks under ink, or in a box that your ink has closed, don't count."
+      </li>
+      <li>
+        "A penciled number is a spare only while it clears the pins left by a dry or inked roll before it. Until then, pencil a / if the roll might be a spare."
+      </li>
+      <li>
+        <b>"Fill in"</b>
+        " pencils every mark that could legally go in the selected frame's empty boxes. A box that has pencil marks just loses those that couldn't, unless that's all of them. It doesn't look at totals or counts, and isn't counted as a hint."
+      </li>
+      <li>
+        "A "
+        <b>"hint"</b>
+        " checks your ink, and then your pencil marks. If a box's marks leave out its true roll, it shows you the box and offers to rub them out. Otherwise it reasons from your ink and pencil marks together, and says when it relies on the pencil."
+      </li>
+      <li>
+        <b>"Pencil it in"</b>
+        " keeps what a hint has found before its last step, so that you can finish by yourself. Like Fill in, it never adds to a box that has pencil marks, never writes ink, and is one Undo."
+      </li>
+      <li>"Ticks, crosses, totals and the finish go by ink alone."</li>
+    </ul>
     <h3>"Levels"</h3>
     <p>
       "{Level.splash.label} has two bowlers and keeps most of its totals. {Level.spill.label} has three, and {Level.flood.label} has four, with long gaps between totals."
