@@ -42,6 +42,22 @@ pub fn Hint.is_same_as(self, other: Hint) -> Bool {
 // about.
 pub fn Deduction.pencil_in(self, edit notes: Notes, last: Size) {
   require last < @steps.size
+  claim notes.trims(old notes)
+
+  // No other frame changes.
+  claim every box: Box {
+    notes.at(box) == (old notes).at(box) or any step in @steps[..=last] {
+      step.findings.has(Place { bowler: box.bowler, frame: box.frame })
+    }
+  }
+
+  // While the ink and the pencil marks are right, no true roll is left out.
+  spec reading = @steps[last].after.sheet
+  claim every team: List<Game> {
+    if reading.fits(team) and leaves_room_for(old notes, reading, team) {
+      leaves_room_for(notes, reading, team)
+    }
+  }
 
   for place in @steps[..=last].flat_map(step => step.findings) {
     pencil_narrowed(edit notes, place.bowler, place.frame, @steps[0].before, @steps[last].after)
@@ -54,11 +70,19 @@ pub fn find_hint(puzzle: Puzzle, notes: Notes, near: Box, most_ways: Int) -> Hin
   claim (result is some(:mistake(_))) == not notes.laid_over(puzzle.sheet).fits(puzzle.team)
   claim if result is some(:mistake(box)) { find_mistake(puzzle, notes) == box }
 
-  // Whatever the ink, the marks that a hint offers are the true ones.
+  // Next come pencil marks that leave out a true roll.
+  spec inked = notes.laid_over(puzzle.sheet)
+  claim (result is some(:omission(_, _)))
+    == (inked.fits(puzzle.team) and not leaves_room_for(notes, inked, puzzle.team))
+  claim if result is some(:omission(box, _)) { find_omission(puzzle, notes) == box }
+
+  // Whatever the ink and the pencil marks, the marks that a hint offers are the true ones.
   claim if result is some(:deduction(deduction)) {
     deduction.fills_gaps_in(notes.laid_over(puzzle.sheet))
       and every answer in deduction.answers { answer.is_true(puzzle.team) }
   }
+
+  claim if result is some(:deduction(deduction)) { deduction.is_about(inked) }
 
   if find_mistake(puzzle, notes) is some(box) { return :mistake(box) }
   reading = notes.laid_over(puzzle.sheet)
@@ -75,13 +99,18 @@ spec fn Deduction.fills_gaps_in(self, reading: Sheet) -> Bool {
     and every answer in @answers { reading.has(answer.box) and reading.mark(answer.box) is none }
 }
 
-// `reading` is the sheet with the player's ink on it.
+spec fn Deduction.is_about(self, reading: Sheet) -> Bool {
+  every step in @steps { step.after.sheet == reading }
+}
+
+// `reading` is the sheet with the player's ink on it. The pencil marks have been checked.
 fn deduce(reading: Sheet, notes: Notes, near: Box, most_ways: Int) -> Deduction? {
   proved require every team: List<Game> {
     if reading.fits(team) { leaves_room_for(notes, reading, team) }
   }
 
   claim if result is some(deduction) { deduction.fills_gaps_in(reading) }
+  claim if result is some(deduction) { deduction.is_about(reading) }
 
   // A deduction's marks are in every set of games that fits the sheet and the ink.
   claim every team: List<Game> {
@@ -128,6 +157,8 @@ fn Step.finds_more_than(self, other: Step) -> Bool {
 }
 
 fn steps_of(chain: Chain, start: Knowledge, settled: [Place], most_ways: Int) -> List<Step> {
+  claim every step in result { step.after.sheet == start.sheet }
+
   var steps = List<Step>(), known = copy start
   for i, clue in chain.clues {
     after = after_learning(known, [clue], most_ways)

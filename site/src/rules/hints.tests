@@ -2,7 +2,7 @@ import random
 import ./audit { Audit }
 import ./deal { Level, SheetId, deal }
 import ./marks { mark_of }
-import ./notes { Notes, all_marks }
+import ./notes { Notes, all_marks, in_order }
 import ./samples { pencil_rightly, solved_notes }
 
 const corner = Box { bowler: 0, frame: 0, ball: 0 }
@@ -123,8 +123,9 @@ test "any step pencils just what the steps so far have narrowed, and keeps each 
       deduction.pencil_in(edit notes, last)
       expect find_omission(puzzle, notes) is none and notes.laid_over(puzzle.sheet) == reading
       for box in reading.boxes() {
-        had = before.candidates(box, reading)
-        expect notes.candidates(box, reading) == marks_after(deduction.steps[..=last], box, had)
+        had = in_order(before.candidates(box, reading))
+        expect in_order(notes.candidates(box, reading))
+          == marks_after(deduction.steps[..=last], box, had)
       }
     }
 

@@ -8,6 +8,9 @@ pub type Ball = Int where 0 <= it <= 2
 pub type Mark = pins(Int) | spare | strike | unused
 pub Mark is Json
 
+// Whether it's what a scorer writes for some ball.
+pub spec fn Mark.is_roll(self) -> Bool { self is :pins(0..=9) | :spare | :strike }
+
 pub fn box_count(at: FrameIndex) -> Int {
   if at == last_frame { 3 } else { 2 }
 }

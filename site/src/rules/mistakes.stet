@@ -1,6 +1,7 @@
 // Finds wrong ink and pencil marks by looking at the answers, which nothing else in a hint does.
 import ./marks { allows }
 import ./notes { Notes }
+import ./pencil { leaves_room_for }
 import ./puzzle { Puzzle }
 import ./sheet { Box, Sheet }
 
@@ -37,6 +38,18 @@ pub fn find_mistake(puzzle: Puzzle, notes: Notes) -> Box? {
 
 // Gives the first box, in reading order, whose pencil marks leave out its true roll.
 pub fn find_omission(puzzle: Puzzle, notes: Notes) -> Box? {
+  spec inked = notes.laid_over(puzzle.sheet)
+  claim (result is none) == leaves_room_for(notes, inked, puzzle.team)
+
+  // A ball was rolled in the box that's blamed. Its pencil marks are in sight, and lack that roll.
+  claim if result is some(box) {
+    puzzle.needs(box)
+      and inked.mark(box) is none
+      and notes.at(box).ink is none
+      and not notes.at(box).pencil.is_empty()
+      and not notes.candidates(box, inked).has(puzzle.answer(box))
+  }
+
   reading = notes.laid_over(puzzle.sheet)
   try reading.boxes()
     .first_where(box => not allows(notes.candidates(box, reading), puzzle.answer(box)))

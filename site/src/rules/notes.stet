@@ -1,7 +1,7 @@
 // What the player has written on a sheet.
 import json { Json }
 import ./bowling { FrameIndex, frame_count, last_frame }
-import ./marks { Mark }
+import ./marks { Mark, allows }
 import ./sheet { Box, Cell, Line, Sheet }
 
 pub data Note { ink: Mark? = none, pencil: List<Mark> = [] }
@@ -14,7 +14,11 @@ pub Notes is Json
 pub const all_marks: List<Mark> = List.filled_by(10, pins => Mark.pins(pins)) + [:spare, :strike]
 
 // Gives each of these marks once, in the order of the keypad.
-pub fn in_order(marks: [Mark]) -> List<Mark> { all_marks.filter(mark => marks.has(mark)) }
+pub fn in_order(marks: [Mark]) -> List<Mark> {
+  claim every mark: Mark { result.has(mark) == (marks.has(mark) and mark.is_roll()) }
+
+  all_marks.filter(mark => marks.has(mark))
+}
 
 // No frame starts with a spare, and only the last has a strike past its first box.
 pub fn can_hold(box: Box, mark: Mark) -> Bool {
@@ -50,9 +54,32 @@ pub fn Notes.toggle_pencil(edit self, box: Box, mark: Mark, reading: Sheet) {
   @boxes[box] = Note { pencil }
 }
 
+// Whether this has the ink that there was `before`, and some of each box's pencil marks but no
+// more.
+pub spec fn Notes.trims(self, before: Notes) -> Bool {
+  every box: Box {
+    (now, had) = (@at(box).pencil, before.at(box).pencil)
+    @at(box).ink == before.at(box).ink
+      and (had.is_empty() or (not now.is_empty() and every mark in now { had.has(mark) }))
+  }
+}
+
 // Gives an empty box the possible marks, or if it has some, keeps just those that are possible. It
 // never takes out the last one.
 pub fn Notes.narrow_pencil(edit self, box: Box, possible: [Mark], reading: Sheet) {
+  require box.bowler < reading.lines.size
+  claim @trims(old self)
+  claim every other: Box { other == box or @at(other) == (old self).at(other) }
+  claim if reading.mark(box) is none and (old self).at(box).pencil.is_empty() {
+    @at(box).pencil == possible
+  }
+
+  claim every mark in possible {
+    if reads_as(mark, box, reading) == mark and (old self).keeps(mark, box, reading) {
+      @keeps(mark, box, reading)
+    }
+  }
+
   if reading.mark(box) is not none { return }
   pencil = @at(box).pencil
   kept = if pencil.is_empty() {
@@ -64,10 +91,32 @@ pub fn Notes.narrow_pencil(edit self, box: Box, possible: [Mark], reading: Sheet
   if not kept.is_empty() { @boxes.get_or_insert(box, Note {}).pencil = kept }
 }
 
-// The pencil marks that count in a box, as they read.
+// A penciled number is a spare while it clears the pins that a dry or inked roll before it left.
+pub spec fn reads_as(typed: Mark, box: Box, reading: Sheet) -> Mark {
+  before = reading.lines[box.bowler].cells[box.frame].marks.get(box.ball - 1) else return typed
+  if before is some(:pins(fallen)) and typed is :pins(pins) and fallen + pins == 10 {
+    :spare
+  } else {
+    typed
+  }
+}
+
+// Whether the pencil leaves a mark possible in a box. It only speaks for an empty box that it has
+// been used in, and only if a ball was rolled there.
+pub spec fn Notes.keeps(self, mark: Mark, box: Box, reading: Sheet) -> Bool {
+  pencil = @at(box).pencil
+  reading.mark(box) is not none
+    or pencil.is_empty()
+    or mark == :unused
+    or any typed in pencil { reads_as(typed, box, reading) == mark }
+}
+
+// The pencil marks that count in a box, as they read. Two of them may read as a spare.
 pub fn Notes.candidates(self, box: Box, reading: Sheet) -> List<Mark> {
+  claim every mark: Mark { allows(result, mark) == @keeps(mark, box, reading) }
+
   if reading.mark(box) is not none { return [] }
-  in_order(@at(box).pencil.map(mark => as_scored(mark, box, reading)))
+  @at(box).pencil.map(mark => as_scored(mark, box, reading))
 }
 
 // Rubs out the ink, or the pencil marks if there's no ink.

@@ -1,9 +1,9 @@
 // What pencil marks rule out, and the ways to pencil in many at once. `reading` is always the sheet
 // with the player's ink on it.
-import ./bowling { FrameIndex, Game }
+import ./bowling { Frame, FrameIndex, Game }
 import ./knowledge { Knowledge }
-import ./marks { Mark, allows, mark_of }
-import ./notes { Notes, in_order }
+import ./marks { Mark, mark_of }
+import ./notes { Notes, in_order, reads_as }
 import ./options { Options }
 import ./sheet { Box, Sheet, boxes_in }
 
@@ -12,7 +12,7 @@ pub spec fn leaves_room_for(notes: Notes, reading: Sheet, team: [Game]) -> Bool 
   every box: Box {
     if reading.has(box) {
       frame = team[box.bowler].frames[box.frame]
-      allows(notes.candidates(box, reading), mark_of(frame, box.frame, box.ball))
+      notes.keeps(mark_of(frame, box.frame, box.ball), box, reading)
     }
   }
 }
@@ -32,15 +32,103 @@ pub fn with_pencil(inked: Knowledge, notes: Notes) -> Knowledge {
 
 // The rolls that a box has in any of these options.
 fn possible_marks(options: Options, box: Box) -> List<Mark> {
+  claim every mark: Mark {
+    result.has(mark)
+      == (mark.is_roll()
+        and any frame in options.frames[box.frame] { mark_of(frame, box.frame, box.ball) == mark })
+  }
+
   in_order(options.frames[box.frame].map(frame => mark_of(frame, box.frame, box.ball)))
+}
+
+// A true roll is on the keypad, and the roll before it never turns it into a spare.
+proof fn true_roll_reads_as_itself(box: Box, reading: Sheet, team: [Game]) {
+  require reading.fits(team), box.bowler < team.size
+
+  spec mark = mark_of(team[box.bowler].frames[box.frame], box.frame, box.ball)
+  claim reads_as(mark, box, reading) == mark
+  claim mark.is_roll() or mark == :unused
+}
+
+// Brings one box's pencil marks down to what these options leave.
+fn narrow_to(edit notes: Notes, box: Box, options: Options, reading: Sheet) {
+  require box.bowler < reading.lines.size
+  claim notes.trims(old notes)
+  claim every other: Box { other == box or notes.at(other) == (old notes).at(other) }
+  claim if reading.mark(box) is none and (old notes).at(box).pencil.is_empty() {
+    notes.at(box).pencil == possible_marks(options, box)
+  }
+
+  claim every team: List<Game> {
+    if reading.fits(team)
+        and options.allow(team[box.bowler])
+        and leaves_room_for(old notes, reading, team) {
+      leaves_room_for(notes, reading, team)
+    }
+  }
+
+  notes.narrow_pencil(box, possible_marks(options, box), reading)
+  prove every team: List<Game> {
+    if reading.fits(team) and options.allow(team[box.bowler]) {
+      mark = mark_of(team[box.bowler].frames[box.frame], box.frame, box.ball)
+      mark == :unused
+        or (reads_as(mark, box, reading) == mark and possible_marks(options, box).has(mark))
+    }
+  } by {
+    true_roll_reads_as_itself(box, reading, team)
+  }
+}
+
+// Whether some legal frame that has the marks around this box has this roll in it.
+spec fn could_go(mark: Mark, box: Box, reading: Sheet) -> Bool {
+  mark != :unused and any frame: Frame {
+    frame.is_legal(box.frame)
+      and reading.lines[box.bowler].cells[box.frame].matches(frame, box.frame)
+      and mark_of(frame, box.frame, box.ball) == mark
+  }
 }
 
 // Pencils in what a frame's dry marks and ink allow. Returns false if they can't be bowled.
 pub fn fill_in(edit notes: Notes, bowler: Size, at: FrameIndex, reading: Sheet) -> Bool {
+  require bowler < reading.lines.size
+  claim result == any frame: Frame {
+    frame.is_legal(at) and reading.lines[bowler].cells[at].matches(frame, at)
+  }
+
+  claim result or identical(notes, old notes)
+  claim notes.trims(old notes)
+  claim every box: Box {
+    (box.bowler == bowler and box.frame == at) or notes.at(box) == (old notes).at(box)
+  }
+
+  // A box with nothing in it gets just the marks that could legally go there.
+  claim every box in boxes_in(bowler, at) {
+    if reading.mark(box) is none and (old notes).at(box).pencil.is_empty() {
+      every mark: Mark {
+        notes.at(box).pencil.has(mark) == could_go(mark, box, reading)
+      }
+    }
+  }
+
+  // While the ink and the pencil marks are right, no true roll is left out.
+  claim every team: List<Game> {
+    if reading.fits(team) and leaves_room_for(old notes, reading, team) {
+      leaves_room_for(notes, reading, team)
+    }
+  }
+
   options = Options.of(reading.lines[bowler])
   if options.frames[at].is_empty() { return false }
-  for box in boxes_in(bowler, at) {
-    notes.narrow_pencil(box, possible_marks(options, box), reading)
+  for done, box in boxes_in(bowler, at) {
+    invariant every other in boxes_in(bowler, at) {
+      if other.ball >= done {
+        notes.at(other) == (old notes).at(other)
+      } else if reading.mark(other) is none and (old notes).at(other).pencil.is_empty() {
+        notes.at(other).pencil == possible_marks(options, other)
+      }
+    }
+
+    narrow_to(edit notes, box, options, reading)
   }
 
   true
@@ -54,10 +142,20 @@ pub fn pencil_narrowed(
   start: Knowledge,
   now: Knowledge,
 ) {
+  claim notes.trims(old notes)
+  claim every box: Box {
+    (box.bowler == bowler and box.frame == at) or notes.at(box) == (old notes).at(box)
+  }
+
+  claim every team: List<Game> {
+    if now.sheet.fits(team) and leaves_room_for(old notes, now.sheet, team) {
+      leaves_room_for(notes, now.sheet, team)
+    }
+  }
+
   for box in boxes_in(bowler, at) {
-    possible = possible_marks(now.lines[bowler], box)
-    if possible != possible_marks(start.lines[bowler], box) {
-      notes.narrow_pencil(box, possible, now.sheet)
+    if possible_marks(now.lines[bowler], box) != possible_marks(start.lines[bowler], box) {
+      narrow_to(edit notes, box, now.lines[bowler], now.sheet)
     }
   }
 }

@@ -1,4 +1,4 @@
-import ./notes { all_marks, as_scored }
+import ./notes { all_marks }
 import ./samples { line }
 
 fn box(frame: FrameIndex, ball: Int) -> Box { Box { bowler: 0, frame, ball } }
@@ -31,7 +31,7 @@ test "a box keeps just the pencil marks that could go there, or all of them if n
   var notes = Notes {}
   for i in penciled { notes.toggle_pencil(box(0, 1), all_marks[i], sheet_of("??")) }
   expect fill_in(edit notes, 0, 0, sheet)
-  expect symbols(notes.at(box(0, 1)).pencil.map(mark => as_scored(mark, box(0, 1), sheet))) == kept
+  expect symbols(notes.candidates(box(0, 1), sheet)) == kept
 }
 
 test "pencil marks under ink, or in a closed box, are left for a change of mind" {

@@ -2,6 +2,7 @@
 import ../pen
 import ../play
 import ../rules/marks { Mark }
+import ../rules/notes { in_order }
 import ../rules/sheet { Box }
 import ./layout { Rect }
 import ./shapes { Area, Handwriting }
@@ -12,7 +13,7 @@ pub view RollBox(box: Box) {
   live is_selected = pen.selected == box
   live is_dry = play.sheet.mark(box) is not none
   live mark = play.reading.mark(box)
-  live pencil = play.notes.candidates(box, play.reading)
+  live pencil = in_order(play.notes.candidates(box, play.reading))
   live is_illegal =
     not @is_dry and @mark is not none and play.audit.lines[box.bowler].illegal_frames.has(box.frame)
   live remark = if @is_dry {
