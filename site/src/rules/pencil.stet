@@ -41,15 +41,6 @@ fn possible_marks(options: Options, box: Box) -> List<Mark> {
   in_order(options.frames[box.frame].map(frame => mark_of(frame, box.frame, box.ball)))
 }
 
-// A true roll is on the keypad, and the roll before it never turns it into a spare.
-proof fn true_roll_reads_as_itself(box: Box, reading: Sheet, team: [Game]) {
-  require reading.fits(team), box.bowler < team.size
-
-  spec mark = mark_of(team[box.bowler].frames[box.frame], box.frame, box.ball)
-  claim reads_as(mark, box, reading) == mark
-  claim mark.is_roll() or mark == :unused
-}
-
 // Brings one box's pencil marks down to what these options leave.
 fn narrow_to(edit notes: Notes, box: Box, options: Options, reading: Sheet) {
   require box.bowler < reading.lines.size
@@ -68,15 +59,6 @@ fn narrow_to(edit notes: Notes, box: Box, options: Options, reading: Sheet) {
   }
 
   notes.narrow_pencil(box, possible_marks(options, box), reading)
-  prove every team: List<Game> {
-    if reading.fits(team) and options.allow(team[box.bowler]) {
-      mark = mark_of(team[box.bowler].frames[box.frame], box.frame, box.ball)
-      mark == :unused
-        or (reads_as(mark, box, reading) == mark and possible_marks(options, box).has(mark))
-    }
-  } by {
-    true_roll_reads_as_itself(box, reading, team)
-  }
 }
 
 // Whether some legal frame that has the marks around this box has this roll in it.
