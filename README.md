@@ -33,7 +33,8 @@ with a screen reader. It needs Node 22.15 or later, and Chromium for a few tests
 - No other legal games agree with what's left, down to how each frame's pins split between its
   rolls. Something is erased only if the solver can still finish the sheet, and the solver is proved
   never to rule out games that fit.
-- Nothing that you write changes the evidence, and only ink is judged, never pencil marks.
+- Nothing that you write changes the evidence. Ticks, crosses, totals and the finish go by a reading
+  of the sheet that no pencil mark changes.
 - A sheet is finished exactly when every box is filled with the marks of the one solution. Writing
   each lost roll in its box always finishes it, with a spare as a slash or as its number of pins.
   It's never finished while one has no ink.
@@ -42,11 +43,18 @@ with a screen reader. It needs Node 22.15 or later, and Chromium for a few tests
 - Nothing is in red while some games fit the marks on the sheet. A tick means that the count, or the
   points since the last total that survived, add up however the empty boxes are legally filled. A
   full sheet is either finished or has something in red.
-- A hint points out a mistake exactly when some mark on the sheet differs from the answer, and the
+- A hint points out wrong ink exactly when some mark on the sheet differs from the answer, and the
   box that it blames has your own wrong ink in it. Ink in a box that a right strike or a right open
   tenth frame has closed isn't on the sheet, and doesn't count.
-- Any other hint offers at least one mark. Each is the true one, goes in an empty box, and is in
-  every set of games that fits the sheet and your ink.
+- With no wrong ink, a hint blames pencil marks exactly when some box's leave out its true roll. The
+  box that it blames is such a one, and a ball was rolled in it.
+- Any other hint offers at least one mark, whatever you've penciled. Each is the true one, goes in
+  an empty box, and is in every set of games that fits the sheet and your ink.
+- While your ink and pencil marks are right, neither Fill in nor Pencil it in leaves a true roll out
+  of a box's pencil marks. Neither changes any ink, adds to a box that has pencil marks, or empties
+  one. Fill in changes only its own frame, and Pencil it in only those that the steps so far list.
+- Fill in gives a blank box just the marks that could legally go there. It refuses, and changes
+  nothing, exactly when the frame's marks can't be bowled.
 - Start over only goes ahead after a question has been answered with a yes.
 
 **Where the proofs stop:** the one on Start over doesn't say what the question reads, which sheet is
@@ -64,40 +72,46 @@ dealt again.
 - That dealing ends, and that a numbered sheet stays the same. 53 sheets of each level are pinned
   whole, from 1 to 999,999, and so is the form of saved work.
 - That there's always a hint until the sheet is solved, and that hints alone solve it, even from
-  wrong ink. Most take one step, but on 450 Flood sheets the longest took 15.
+  wrong ink and pencil marks. Most take one step, but on 450 Flood sheets the longest took 15.
+- That the pencil marks blamed are the first in reading order, which marks Fill in takes out, and
+  just which marks Pencil it in writes.
+- That each step of a hint says something that your marks don't, and that a hint which doesn't say
+  it relies on pencil marks follows from the ink alone.
 - A hint's words and printed sums. A reader that shares no words or sums with the hints holds each
   step's sentences, tiles and bonus rules against the real games, on fixed and generated sheets.
 - That a lost total appears as soon as the frames before or after it give it, and the sums and
   bonus arrows beside the sheet.
 - That an illegal frame doesn't change how the rest of its line is judged.
 - All that the page draws and does, including the keys, addresses, saving, Undo and the count of
-  hints. What a hint keeps in sight is measured in Chromium, for hints of up to eight marks, which
-  is the most that 600 sheets of each level gave.
+  hints. What a hint keeps in sight is measured in Chromium, for hints of up to 13 marks. Pencil
+  marks can let one sum settle that many, and no sum on 2,000 Flood sheets reaches more. From ink
+  alone, the most that 600 sheets of each level gave was eight.
 
 ## Pencil marks
 
 - They're the rolls that you still think possible in a box, if a ball was rolled there. A box with
   none rules nothing out. Marks under ink, or in a box that your ink has closed, don't count.
 - Penciling in a box rubs out its ink. Ink only hides the pencil marks under it.
-- A penciled number is kept as it's typed, like ink. It reads, and is drawn, as a spare only while it
-  clears the pins that a dry or inked roll before it left. Either key then takes that spare out.
+- A penciled number is kept as it's typed, like ink. It reads, and is drawn, as a spare only while
+  it clears the pins that a dry or inked roll before it left. Either key then takes that spare out.
 - **Fill in** (`F`) works on the selected box's frame, in pencil or ink mode. Each empty box with no
   pencil marks gets every mark that could legally go there, given the frame's dry marks and ink. A
   box that has some keeps those that could, gains none, and stays as it is if none would be left. It
   never looks at totals, counts or another box's pencil marks, and isn't counted as a hint. If the
   frame can't be bowled, nothing changes, and a message says so.
-- **A hint checks them** after the ink. It blames the first box, in reading order, whose pencil marks
-  leave out its true roll, and offers to rub them out. It doesn't say which roll is missing, and
-  never blames a box in which no ball was rolled. It closes when that box's pencil marks change.
-- **Any other hint starts from them** and your ink together, and no step finds only what they already
-  show. A step may still find how a frame's boxes go together, such as that they have 7 pins in all,
-  which pencil marks can't show. If they and the frame's marks settle a box, there's no sum. The hint
-  stays open while you pencil.
+- **A hint checks them** after the ink. It blames the first box, in reading order, whose pencil
+  marks leave out its true roll, and offers to rub them out. It doesn't say which roll is missing,
+  and never blames a box in which no ball was rolled. It closes when that box's pencil marks change.
+- **Any other hint starts from them** and your ink together, and no step finds only what they
+  already show. A step may still find how a frame's boxes go together, such as that they have 7 pins
+  in all, which pencil marks can't show. If they and the frame's marks settle a box, there's no sum.
+  The hint stays open while you pencil.
 - A hint says that it relies on them if its sums would conclude anything less from the ink alone.
-  Otherwise it leaves them out of its working.
+  Otherwise it leaves them out of its working. Its words for a penciled frame are true, but for a
+  tenth frame they can say less than the marks do.
 - **Pencil it in** is offered by each step before a hint's last, when it would change something. In
-  the frames that the steps so far drew conclusions about, each empty box that they narrowed gets the
-  marks that are still possible. As with Fill in, a box that has some gains none, and is never
+  the frames that the steps so far drew conclusions about, each empty box that they narrowed gets
+  the marks that are still possible. As with Fill in, a box that has some gains none, and is never
   emptied. The hint stays at that step, and `H` never pencils.
 - Neither button writes ink. Each is one Undo, or none if it changed nothing.
 - Ticks, crosses, totals and the finish go by ink alone.
@@ -113,8 +127,9 @@ dealt again.
   itself, and says "More below" until you reach its end.
 - Opening a hint counts in the results, unless it's the one that was last opened on that sheet and
   the ink reads as it did then. The same sums and marks are the same hint, whichever of their frames
-  it points to first, and whatever you've penciled since. One that blames pencil marks is the same
-  only while those marks are. Each tab remembers this until it's reloaded.
+  it points to first, and whatever you've penciled since. If your penciling lets it skip a sum, it's
+  a new hint. One that blames pencil marks is the same only while those marks are. Each tab
+  remembers this until it's reloaded.
 - One press of a key never takes a hint more than one stage on, however long it's held. That goes
   for `H`, and for Enter on the hint's button. A held key also fills in, or switches the pencil or a
   candidate, just once. The arrows, Undo and Redo repeat. `F`, `H`, `P` and `X` work with Shift too.
@@ -138,8 +153,8 @@ dealt again.
 It's all in site/src.
 
 - rules/ has no state or views. Read bowling, sheet, knowledge and puzzle for the promise of one
-  answer, then deal, and then chains, mistakes and hints. audit has the ticks and crosses, and
-  fairness proves that they agree with the answers.
+  answer, then deal, and then pencil, chains, mistakes and hints. audit has the ticks and crosses,
+  and fairness proves that they agree with the answers.
 - shelf, play, pen and coach hold the state: which sheet is open, the work on it, the selected box
   and the hint.
 - views/ draws it. The sheet is SVG, with its handwriting drawn as strokes. skeptic.tests is the
