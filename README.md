@@ -94,11 +94,17 @@ dealt again.
 - Penciling in a box rubs out its ink. Ink only hides the pencil marks under it.
 - A penciled number is kept as it's typed, like ink. It reads, and is drawn, as a spare only while
   it clears the pins that a dry or inked roll before it left. Either key then takes that spare out.
-- **Fill in** (`F`) works on the selected box's frame, in pencil or ink mode. Each empty box with no
-  pencil marks gets every mark that could legally go there, given the frame's dry marks and ink. A
-  box that has some keeps those that could, gains none, and stays as it is if none would be left. It
-  never looks at totals, counts or another box's pencil marks, and isn't counted as a hint. If the
-  frame can't be bowled, nothing changes, and a message says so.
+- **Fill in** (`F`) works on the selected box's frame, in pencil or ink mode, and goes by that
+  frame's dry marks, ink and pencil marks together. Each empty box with no pencil marks gets just
+  those that the frame's other boxes, earlier or later, leave room for. A box that has some loses
+  the rest, gains none, and is never emptied. One press does it all, and nothing is trimmed until
+  then. It never looks at totals, counts or the answer, and isn't counted as a hint.
+- Pencil marks don't tell Fill in that a ball was rolled. So those in a second box leave room for a
+  strike that ends the frame, and those in frame 10's third box for an open frame. If no ball could
+  then be rolled in their box, they stay as they are, with no message.
+- If the frame's dry marks and ink can't be bowled, Fill in changes nothing, and a message says so.
+  If they can, but its pencil marks can't go with them or with each other, it changes nothing, and a
+  message says that the pencil marks don't fit, without saying which.
 - **A hint checks them** after the ink. It blames the first box, in reading order, whose pencil
   marks leave out its true roll, and offers to rub them out. It doesn't say which roll is missing,
   and never blames a box in which no ball was rolled. It closes when that box's pencil marks change.
