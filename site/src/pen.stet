@@ -72,11 +72,13 @@ pub fn enter(mark: Mark) {
 pub fn fill_in() {
   box = @selected
   var filled = copy play.notes
-  if not pencil.fill_in(edit filled, box.bowler, box.frame, play.reading) {
-    return toasts.show("That frame can't be bowled as it's written, so nothing was filled in.")
+  match pencil.fill_in(edit filled, box.bowler, box.frame, play.reading) {
+    :filled => play.change(notes => { notes = copy filled })
+    :cannot_be_bowled =>
+      toasts.show("That frame can't be bowled as it's written, so nothing was filled in.")
+    :pencil_does_not_fit =>
+      toasts.show("That frame's pencil marks don't fit, so nothing was filled in.")
   }
-
-  play.change(notes => { notes = copy filled })
 }
 
 pub fn rub_out() {

@@ -1,10 +1,13 @@
 import random
-import test_tabs { BrowserTab, css, open_tab }
+import test_tabs { BrowserTab, becomes_true, css, open_tab }
 import ./reading { all_penciled, box, drawn_line, pencil, penciled, selected, write }
 import ./rules/bowling { Frame, FrameIndex, legal_frames }
 import ./rules/marks { box_count, mark_of, written }
 
 with test_tabs
+
+const cannot_be_bowled = "That frame can't be bowled as it's written, so nothing was filled in."
+const does_not_fit = "That frame's pencil marks don't fit, so nothing was filled in."
 
 test "the keypad and the keyboard both write, starting in the first erased box" {
   tab = open_tab("/")
@@ -198,7 +201,7 @@ test "Fill in knows the last frame's extra rolls, and says when a frame can't be
   expect all_penciled(tab) == filled
   write(tab, 0, 3, 0, "9")
   tab.press("f")
-  expect tab.is_visible("That frame can't be bowled as it's written, so nothing was filled in.")
+  expect tab.is_visible(cannot_be_bowled)
   expect all_penciled(tab) == filled and drawn_line(tab, 0).contains(" 91=55 ")
   tab.click("Undo")
   expect drawn_line(tab, 0).contains(" ?1=55 ")
@@ -220,4 +223,79 @@ test "a number that Fill in keeps as a spare is still that number" {
   expect penciled(tab, 0, 7, 1) == "2/"
   tab.press("2")
   expect penciled(tab, 0, 7, 1) == "27"
+}
+
+test "Fill in gives a blank box what the pencil marks before it leave room for, in one Undo" {
+  tab = open_tab("/")
+  pencil(tab, 0, 8, 0, "78")
+  tab.press("f")
+  expect all_penciled(tab) == ["0-8-0 78", "0-8-1 -12/"]
+  tab.press("f")
+  tab.click("Undo")
+  expect all_penciled(tab) == ["0-8-0 78"]
+}
+
+test "nothing is trimmed until Fill in is pressed, and it puts nothing back" {
+  tab = open_tab("/")
+  pencil(tab, 0, 8, 0, "78")
+  tab.press("f")
+  pencil(tab, 0, 8, 0, "7")
+  expect all_penciled(tab) == ["0-8-0 8", "0-8-1 -12/"]
+  tab.press("f")
+  expect all_penciled(tab) == ["0-8-0 8", "0-8-1 -1/"]
+  pencil(tab, 0, 8, 0, "7")
+  tab.press("f")
+  expect all_penciled(tab) == ["0-8-0 78", "0-8-1 -1/"]
+  tab.reload()
+  expect all_penciled(tab) == ["0-8-0 78", "0-8-1 -1/"]
+}
+
+test "Fill in trims an earlier box by a later one, where a 4 is no spare after a penciled 6" {
+  tab = open_tab("/")
+  pencil(tab, 1, 4, 0, "0568")
+  pencil(tab, 1, 4, 1, "47")
+  tab.press("f")
+  expect all_penciled(tab) == ["1-4-0 -5", "1-4-1 47"]
+}
+
+test "Fill in carries a pencil mark across the last frame, and doesn't ink it" {
+  tab = open_tab("/")
+  ink = drawn_line(tab, 1)
+  pencil(tab, 1, 9, 0, "9")
+  tab.press("f")
+  expect all_penciled(tab) == ["1-9-0 9", "1-9-1 -/", "1-9-2 -123456789X"]
+  expect drawn_line(tab, 1) == ink
+}
+
+test "Fill in follows pencil marks that the totals rule out, with no message" {
+  tab = open_tab("/")
+  pencil(tab, 0, 9, 0, "x")
+  pencil(tab, 0, 9, 1, "89")
+  tab.press("f")
+  expect all_penciled(tab) == ["0-9-0 X", "0-9-1 89", "0-9-2 -1/"]
+  expect not tab.is_visible(does_not_fit) and not tab.is_visible(cannot_be_bowled)
+}
+
+test "pencil marks that can't go together get a message, and no change to undo" {
+  tab = open_tab("/")
+  pencil(tab, 1, 4, 0, "89")
+  pencil(tab, 1, 4, 1, "34")
+  tab.press("f")
+  expect all_penciled(tab) == ["1-4-0 89", "1-4-1 34"] and tab.is_visible(does_not_fit)
+  tab.click("Undo")
+  expect all_penciled(tab) == ["1-4-0 89", "1-4-1 3"]
+}
+
+test "pencil marks that can't go with a dry mark get one message, and ink that can't gets another" {
+  tab = open_tab("/")
+  pencil(tab, 0, 0, 1, "5")
+  tab.press("f")
+  expect all_penciled(tab) == ["0-0-1 5"]
+  expect tab.is_visible(does_not_fit) and not tab.is_visible(cannot_be_bowled)
+  expect becomes_true(1m, () => not tab.is_visible(does_not_fit))
+  for key in ["backspace", "f"] { tab.press(key) }
+  expect all_penciled(tab) == ["0-0-1 -12/"]
+  write(tab, 0, 3, 0, "9")
+  tab.press("f")
+  expect tab.is_visible(cannot_be_bowled) and not tab.is_visible(does_not_fit)
 }

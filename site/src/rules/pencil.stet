@@ -2,7 +2,7 @@
 // with the player's ink on it.
 import ./bowling { Frame, FrameIndex, Game }
 import ./knowledge { Knowledge }
-import ./marks { Mark, mark_of }
+import ./marks { Mark, allows, mark_of }
 import ./notes { Notes, in_order, reads_as }
 import ./options { Options }
 import ./sheet { Box, Sheet, boxes_in }
@@ -61,23 +61,34 @@ fn narrow_to(edit notes: Notes, box: Box, options: Options, reading: Sheet) {
   notes.narrow_pencil(box, possible_marks(options, box), reading)
 }
 
-// Whether some legal frame that has the marks around this box has this roll in it.
-spec fn could_go(mark: Mark, box: Box, reading: Sheet) -> Bool {
+// Whether a frame is legal, and would be written with these dry marks and ink.
+spec fn fits_ink(frame: Frame, bowler: Size, at: FrameIndex, reading: Sheet) -> Bool {
+  frame.is_legal(at) and reading.lines[bowler].cells[at].matches(frame, at)
+}
+
+// Whether the pencil marks in each of its boxes leave room for it too.
+spec fn fits_all(frame: Frame, bowler: Size, at: FrameIndex, notes: Notes, reading: Sheet) -> Bool {
+  fits_ink(frame, bowler, at, reading) and every box in boxes_in(bowler, at) {
+    notes.keeps(mark_of(frame, at, box.ball), box, reading)
+  }
+}
+
+// Whether some way to bowl this box's frame fits all of its marks, and has this roll here.
+spec fn could_go(mark: Mark, box: Box, notes: Notes, reading: Sheet) -> Bool {
   mark != :unused and any frame: Frame {
-    frame.is_legal(box.frame)
-      and reading.lines[box.bowler].cells[box.frame].matches(frame, box.frame)
+    fits_all(frame, box.bowler, box.frame, notes, reading)
       and mark_of(frame, box.frame, box.ball) == mark
   }
 }
 
-// Pencils in what a frame's dry marks and ink allow. Returns false if they can't be bowled.
-pub fn fill_in(edit notes: Notes, bowler: Size, at: FrameIndex, reading: Sheet) -> Bool {
-  require bowler < reading.lines.size
-  claim result == any frame: Frame {
-    frame.is_legal(at) and reading.lines[bowler].cells[at].matches(frame, at)
-  }
+pub type FillOutcome = filled | cannot_be_bowled | pencil_does_not_fit
 
-  claim result or identical(notes, old notes)
+// Pencils in what a frame's dry marks, ink and pencil marks allow together.
+pub fn fill_in(edit notes: Notes, bowler: Size, at: FrameIndex, reading: Sheet) -> FillOutcome {
+  require bowler < reading.lines.size
+  claim (result != :cannot_be_bowled) == any frame: Frame { fits_ink(frame, bowler, at, reading) }
+  claim (result == :filled) == any frame: Frame { fits_all(frame, bowler, at, old notes, reading) }
+  claim result == :filled or identical(notes, old notes)
   claim notes.trims(old notes)
   claim every box: Box {
     (box.bowler == bowler and box.frame == at) or notes.at(box) == (old notes).at(box)
@@ -87,7 +98,7 @@ pub fn fill_in(edit notes: Notes, bowler: Size, at: FrameIndex, reading: Sheet) 
   claim every box in boxes_in(bowler, at) {
     if reading.mark(box) is none and (old notes).at(box).pencil.is_empty() {
       every mark: Mark {
-        notes.at(box).pencil.has(mark) == could_go(mark, box, reading)
+        notes.at(box).pencil.has(mark) == could_go(mark, box, old notes, reading)
       }
     }
   }
@@ -99,8 +110,16 @@ pub fn fill_in(edit notes: Notes, bowler: Size, at: FrameIndex, reading: Sheet) 
     }
   }
 
-  options = Options.of(reading.lines[bowler])
-  if options.frames[at].is_empty() { return false }
+  var options = Options.of(reading.lines[bowler])
+  if options.frames[at].is_empty() { return :cannot_be_bowled }
+
+  // Whole frames are ruled out before any box changes, so one pass works in both directions.
+  for box in boxes_in(bowler, at) {
+    candidates = notes.candidates(box, reading)
+    options.frames[at].retain(frame => allows(candidates, mark_of(frame, at, box.ball)))
+  }
+
+  if options.frames[at].is_empty() { return :pencil_does_not_fit }
   for done, box in boxes_in(bowler, at) {
     invariant every other in boxes_in(bowler, at) {
       if other.ball >= done {
@@ -113,7 +132,7 @@ pub fn fill_in(edit notes: Notes, bowler: Size, at: FrameIndex, reading: Sheet) 
     narrow_to(edit notes, box, options, reading)
   }
 
-  true
+  :filled
 }
 
 // Pencils in what's left in each of a frame's boxes that has been narrowed since the `start`.
