@@ -64,6 +64,8 @@ test "the help explains the pencil, and lists F" {
   for rule in [
     "Pencil marks are the rolls that you still think possible in a box, if a ball was rolled there.",
     "Fill in pencils every mark that could legally go",
+    "given that frame's dry marks, ink and other pencil marks.",
+    "If the frame's pencil marks don't fit each other",
     "A hint checks your ink, and then your pencil marks.",
     "Pencil it in keeps what a hint has found",
   ] {

@@ -53,7 +53,10 @@ pub view Help(on.close) {
       </li>
       <li>
         <b>"Fill in"</b>
-        " pencils every mark that could legally go in the selected frame's empty boxes. A box that has pencil marks just loses those that couldn't, unless that's all of them. It doesn't look at totals or counts, and isn't counted as a hint."
+        " pencils every mark that could legally go in the selected frame's empty boxes, given that frame's dry marks, ink and other pencil marks. A box that has pencil marks just loses those that the other boxes leave no room for, and is never emptied. It doesn't look at totals or counts, and isn't counted as a hint."
+      </li>
+      <li>
+        "Nothing is trimmed until you press Fill in. If the frame's pencil marks don't fit each other, or its dry marks and ink, it says so and changes nothing."
       </li>
       <li>
         "A "
