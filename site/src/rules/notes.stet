@@ -64,16 +64,21 @@ pub spec fn Notes.trims(self, before: Notes) -> Bool {
   }
 }
 
+// A box's pencil marks, once they're brought down to those that are possible.
+pub spec fn narrowed(had: [Mark], possible: [Mark], box: Box, reading: Sheet) -> [Mark] {
+  if reading.mark(box) is not none { return had }
+  if had.is_empty() { return possible }
+  kept = had.filter(typed => possible.has(reads_as(typed, box, reading)))
+  if kept.is_empty() { had } else { kept }
+}
+
 // Gives an empty box the possible marks, or if it has some, keeps just those that are possible. It
 // never takes out the last one.
 pub fn Notes.narrow_pencil(edit self, box: Box, possible: [Mark], reading: Sheet) {
   require box.bowler < reading.lines.size
   claim @trims(old self)
   claim every other: Box { other == box or @at(other) == (old self).at(other) }
-  claim if reading.mark(box) is none and (old self).at(box).pencil.is_empty() {
-    @at(box).pencil == possible
-  }
-
+  claim @at(box).pencil == narrowed((old self).at(box).pencil, possible, box, reading)
   claim every mark in possible {
     if reads_as(mark, box, reading) == mark and (old self).keeps(mark, box, reading) {
       @keeps(mark, box, reading)

@@ -3,7 +3,7 @@
 import ./bowling { Frame, FrameIndex, Game }
 import ./knowledge { Knowledge }
 import ./marks { Mark, allows, mark_of }
-import ./notes { Notes, in_order, reads_as }
+import ./notes { Notes, in_order, narrowed, reads_as }
 import ./options { Options }
 import ./sheet { Box, Sheet, boxes_in }
 
@@ -46,9 +46,8 @@ fn narrow_to(edit notes: Notes, box: Box, options: Options, reading: Sheet) {
   require box.bowler < reading.lines.size
   claim notes.trims(old notes)
   claim every other: Box { other == box or notes.at(other) == (old notes).at(other) }
-  claim if reading.mark(box) is none and (old notes).at(box).pencil.is_empty() {
-    notes.at(box).pencil == possible_marks(options, box)
-  }
+  claim notes.at(box).pencil
+    == narrowed((old notes).at(box).pencil, possible_marks(options, box), box, reading)
 
   claim every team: List<Game> {
     if reading.fits(team)
@@ -81,6 +80,28 @@ spec fn could_go(mark: Mark, box: Box, notes: Notes, reading: Sheet) -> Bool {
   }
 }
 
+// Those of these ways to bowl a frame that none of its boxes' pencil marks rule out.
+fn left_by_pencil(
+  frames: [Frame],
+  bowler: Size,
+  at: FrameIndex,
+  notes: Notes,
+  reading: Sheet,
+) -> List<Frame> {
+  require bowler < reading.lines.size
+  claim every frame: Frame {
+    result.has(frame)
+      == (frames.has(frame) and every box in boxes_in(bowler, at) {
+        notes.keeps(mark_of(frame, at, box.ball), box, reading)
+      })
+  }
+
+  boxes = boxes_in(bowler, at)
+  frames.filter(
+    frame => boxes.all(box => allows(notes.candidates(box, reading), mark_of(frame, at, box.ball)))
+  )
+}
+
 pub type FillOutcome = filled | cannot_be_bowled | pencil_does_not_fit
 
 // Pencils in what a frame's dry marks, ink and pencil marks allow together.
@@ -103,10 +124,25 @@ pub fn fill_in(edit notes: Notes, bowler: Size, at: FrameIndex, reading: Sheet) 
     }
   }
 
-  // While the ink and the pencil marks are right, no true roll is left out.
+  // A box with pencil marks keeps just those that could, or all of them if none could.
+  claim every box in boxes_in(bowler, at) {
+    had = (old notes).at(box).pencil
+    if reading.mark(box) is none and any typed in had {
+      could_go(reads_as(typed, box, reading), box, old notes, reading)
+    } {
+      every typed in had {
+        notes.at(box).pencil.has(typed)
+          == could_go(reads_as(typed, box, reading), box, old notes, reading)
+      }
+    } else if reading.mark(box) is not none or not had.is_empty() {
+      notes.at(box).pencil == had
+    }
+  }
+
+  // Right ink and pencil marks are never refused, and no true roll is left out.
   claim every team: List<Game> {
     if reading.fits(team) and leaves_room_for(old notes, reading, team) {
-      leaves_room_for(notes, reading, team)
+      result == :filled and leaves_room_for(notes, reading, team)
     }
   }
 
@@ -114,18 +150,21 @@ pub fn fill_in(edit notes: Notes, bowler: Size, at: FrameIndex, reading: Sheet) 
   if options.frames[at].is_empty() { return :cannot_be_bowled }
 
   // Whole frames are ruled out before any box changes, so one pass works in both directions.
-  for box in boxes_in(bowler, at) {
-    candidates = notes.candidates(box, reading)
-    options.frames[at].retain(frame => allows(candidates, mark_of(frame, at, box.ball)))
+  options.frames[at] = left_by_pencil(options.frames[at], bowler, at, notes, reading)
+  if options.frames[at].is_empty() { return :pencil_does_not_fit }
+  prove every box in boxes_in(bowler, at) {
+    every mark: Mark {
+      possible_marks(options, box).has(mark) == could_go(mark, box, notes, reading)
+    }
   }
 
-  if options.frames[at].is_empty() { return :pencil_does_not_fit }
   for done, box in boxes_in(bowler, at) {
     invariant every other in boxes_in(bowler, at) {
       if other.ball >= done {
         notes.at(other) == (old notes).at(other)
-      } else if reading.mark(other) is none and (old notes).at(other).pencil.is_empty() {
-        notes.at(other).pencil == possible_marks(options, other)
+      } else {
+        notes.at(other).pencil
+          == narrowed((old notes).at(other).pencil, possible_marks(options, other), other, reading)
       }
     }
 
