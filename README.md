@@ -53,8 +53,12 @@ with a screen reader. It needs Node 22.15 or later, and Chromium for a few tests
 - While your ink and pencil marks are right, neither Fill in nor Pencil it in leaves a true roll out
   of a box's pencil marks. Neither changes any ink, adds to a box that has pencil marks, or empties
   one. Fill in changes only its own frame, and Pencil it in only those that the steps so far list.
-- Fill in gives a blank box just the marks that could legally go there. It refuses, and changes
-  nothing, exactly when the frame's marks can't be bowled.
+- Fill in goes by the legal frames that fit all of its own frame's dry marks, ink and pencil marks,
+  and by nothing else. A blank box gets just the rolls that those have there. A box with pencil
+  marks keeps just the ones that read as such a roll, or all of them if none does.
+- Fill in refuses, and changes nothing, exactly when no legal frame fits. It puts that down to the
+  pencil marks exactly when the dry marks and ink alone could be bowled. It never refuses while your
+  ink and pencil marks are right.
 - Start over only goes ahead after a question has been answered with a yes.
 
 **Where the proofs stop:** the one on Start over doesn't say what the question reads, which sheet is
@@ -73,8 +77,8 @@ dealt again.
   whole, from 1 to 999,999, and so is the form of saved work.
 - That there's always a hint until the sheet is solved, and that hints alone solve it, even from
   wrong ink and pencil marks. Most take one step, but on 450 Flood sheets the longest took 15.
-- That the pencil marks blamed are the first in reading order, which marks Fill in takes out, and
-  just which marks Pencil it in writes.
+- That the pencil marks blamed are the first in reading order, and just which marks Pencil it in
+  writes.
 - That each step of a hint says something that your marks don't, and that a hint which doesn't say
   it relies on pencil marks follows from the ink alone.
 - A hint's words and printed sums. A reader that shares no words or sums with the hints holds each
