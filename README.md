@@ -30,42 +30,42 @@ with a screen reader. It needs Node 22.15 or later, and Chromium for a few tests
 - Each bowler's game is ten legal frames, with the last frame's extra rolls, and each frame scores
   what the rule book says. Every total, count and mark that's left on a sheet agrees with those
   games.
-- No other legal games agree with what's left, down to how each frame's pins split between its
-  rolls. Something is erased only if the solver can still finish the sheet, and the solver is proved
-  never to rule out games that fit.
-- Nothing that you write changes the evidence. Ticks, crosses, totals and the finish go by a reading
-  of the sheet that no pencil mark changes.
-- A sheet is finished exactly when every box is filled with the marks of the one solution. Writing
-  each lost roll in its box always finishes it, with a spare as a slash or as its number of pins.
-  It's never finished while one has no ink.
-- While your ink is right, the totals that fill themselves in are the true ones. Once a bowler's
-  line is filled with legal frames, none of its totals is missing.
-- Nothing is in red while some games fit the marks on the sheet. A tick means that the count, or the
-  points since the last total that survived, add up however the empty boxes are legally filled. A
-  full sheet is either finished or has something in red.
-- A hint points out wrong ink exactly when some mark on the sheet differs from the answer, and the
-  box that it blames has your own wrong ink in it. Ink in a box that a right strike or a right open
-  tenth frame has closed isn't on the sheet, and doesn't count.
-- With no wrong ink, a hint blames pencil marks exactly when some box's leave out its true roll. The
-  box that it blames is such a one, and a ball was rolled in it.
-- Any other hint offers at least one mark, whatever you've penciled. Each is the true one, goes in
-  an empty box, and is in every set of games that fits the sheet and your ink.
-- While your ink and pencil marks are right, neither Fill in nor Pencil it in leaves a true roll out
-  of a box's pencil marks. Neither changes any ink, adds to a box that has pencil marks, or empties
-  one. Fill in changes only its own frame, and Pencil it in only those that the steps so far list.
-- Fill in goes by the legal frames that fit all of its own frame's dry marks, ink and pencil marks,
-  and by nothing else. A blank box gets just the rolls that those have there. A box with pencil
-  marks keeps just the ones that read as such a roll, or all of them if none does.
-- Fill in refuses, and changes nothing, exactly when no legal frame fits. It puts that down to the
-  pencil marks exactly when the dry marks and ink alone could be bowled. It never refuses while your
-  ink and pencil marks are right.
-- Start over only goes ahead after a question has been answered with a yes.
+- There's one answer. No other legal games agree with what's left, down to how each frame's pins
+  split between its rolls. That you can reach it without guessing is only tested.
+- Nothing that you write changes the dry marks, the surviving totals or the counts. Pencil marks
+  never affect ticks, crosses, totals or the finish.
+- A sheet is finished exactly when every box shows the answer. Inking each lost roll in its box
+  always finishes it, with a spare as a slash or as its number of pins. It's never finished while a
+  lost roll has no ink.
+- While your ink is right, nothing is in red, and the totals that fill themselves in are the true
+  ones. Once a bowler's line is filled with legal frames, none of its totals is missing.
+- A tick means that the count, or the points since the last total that survived, add up however the
+  empty boxes are legally filled. That's proved only while no frame on the sheet is illegal.
+- A full sheet is either finished or has something in red.
+- A hint points out wrong ink exactly when some box shows a mark that differs from the answer, and
+  it blames such a box, with your own ink in it. A spare that's inked as a number counts as wrong
+  until the roll before it is written. Ink that's hidden because its frame is over doesn't count.
+- With no wrong ink, a hint blames pencil marks exactly when they leave out some box's true roll,
+  and it blames such a box. It never blames one in which no ball was rolled.
+- Any other hint offers at least one mark, whatever you've penciled. Each is the true one, and goes
+  in an empty box. The reasons that it gives are only tested.
+- Fill in and Pencil it in never change ink, add to a box that has pencil marks, or empty one. While
+  your ink and pencil marks are right, neither leaves a true roll out of a box. Fill in changes only
+  its own frame, and Pencil it in only the frames that the hint has drawn conclusions about so far.
+- Fill in goes only by the ways to bowl its frame that fit the frame's dry marks, ink and pencil
+  marks. A blank box gets just the rolls that those ways have there. A box with pencil marks loses
+  the others, unless that would empty it. Pencil marks don't say that a ball was rolled, so those in
+  a second box never rule out a strike that ends the frame.
+- Fill in refuses exactly when no way fits, and then changes nothing. It blames the pencil marks
+  exactly when the dry marks and ink alone could be bowled. It never refuses while your ink and
+  pencil marks are right.
+- Start over only goes ahead after you've answered yes to a question. What it asks, which sheet it
+  clears, and that nothing else wipes your work aren't proved.
 
-**Where the proofs stop:** the one on Start over doesn't say what the question reads, which sheet is
-cleared, or that other code can't rub marks out. The rest are about the functions in rules/, and
-about calls that return. They don't show that a call can't panic or hang, that the page passes those
-functions the open sheet and its notes, or that it draws their answers. They take which frames are
-legal, the mark for each roll, and a frame's count of pins from the same code that the game uses.
+**Where the proofs stop.** Apart from the one on Start over, they're about the code in rules/, and
+not the page. They don't show that the page gives that code the open sheet and your marks, that it
+shows the answers and messages rightly, or that nothing crashes or hangs. They also trust the game's
+own code for which frames are legal, the mark for each roll, and how many pins fell in a frame.
 
 **Checked as each sheet is dealt:** more than half of its boxes and totals are erased. If not, it's
 dealt again.
@@ -83,8 +83,8 @@ dealt again.
   it relies on pencil marks follows from the ink alone.
 - A hint's words and printed sums. A reader that shares no words or sums with the hints holds each
   step's sentences, tiles and bonus rules against the real games, on fixed and generated sheets.
-- That a lost total appears as soon as the frames before or after it give it, and the sums and
-  bonus arrows beside the sheet.
+- That ticks and crosses appear as you go, and a lost total as soon as the frames before or after it
+  give it. So are the sums and bonus arrows beside the sheet.
 - That an illegal frame doesn't change how the rest of its line is judged.
 - All that the page draws and does, including the keys, addresses, saving, Undo and the count of
   hints. What a hint keeps in sight is measured in Chromium, for hints of up to 13 marks. Pencil
