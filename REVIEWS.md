@@ -53,3 +53,50 @@ Each was seen, and may be what you want.
 - **Start over can't be undone after a reload,** though its message says only "Undo brings your work
   back". Undo also stops at 1,000 steps, which README.md doesn't say.
 - **Pencil marks are about 5 pixels high** in a filled-in tenth frame of Flood, at 360 by 640.
+
+## 2027-01-09, at 672116d
+
+A second look, where the review above didn't go. One bug, in a hint's explanation. I found no wrong
+roll, no work lost without a warning, and no panic. The code hasn't changed since that review.
+
+**What I tried.**
+
+- Whether each hint's conclusion follows from what it prints, as well as being true. That was on
+  2,000 sheets of each level, half of them spread up to 999,999. Hints solved them all, every
+  sentence was true, and every "just N ways" was right.
+- In Chromium, 4,000 random actions, of which 385 changed the sheet, went Back or Forward, or resized
+  the window, with hints open or not. Each sheet came back as it was left.
+- A tab that was frozen, or restored by Back, while another wrote on its sheet. Neither lost work.
+  With storage blocked or full, the page says that it couldn't save. With 500 sheets saved, a key
+  took at most 0.3 s.
+- Every stage of every hint on nine sheets, in windows from 360 by 640 to 2560 by 640, including
+  those at the layouts' edges. The marks, the button and the selected box were always in sight.
+- Fifteen odd addresses, the number pad, keys after a dialog or a message closes, and dark mode.
+
+### Bug
+
+1. **A hint can announce how a frame's pins split, from facts that allow other splits.**
+   - Input: on a fresh Flood 1, press `H` 57 times, which reaches step 2 of the 19th hint. Roy's
+     frames 3 and 4 are blank, and there are no pencil marks.
+   - Right: the hint gives the reason for the split, since SPEC.md has hints "unfold the bonus
+     arithmetic behind each deduction". Frame 3 scored 13, so frame 4 either starts with 3 or has 3
+     pins in all. It has 6, so it's 3 then 3.
+   - Seen: both steps say that frame 4 "either has 3 to 9 pins in all, starts with 0 to 3 and has 0
+     to 6 for its second roll, or is a spare and starts with 3". Step 2 adds that it's open and
+     scored 6, and ends "So Roy's frame 4 is 3 then 3." But a miss then 6, 1 then 5, and 2 then 4
+     fit those words just as well. The roll is true, but the player has to go back to step 1's
+     tiles and work out the missing reason alone.
+   - It's common. Pressing only `H` on sheets 1 to 1,000 meets such a step on 183 of Flood, 45 of
+     Spill and 13 of Splash. Others are Flood 13's 13th hint, Spill 13's 23rd and Splash 155's 16th.
+     README.md allows for words that say too little only in a penciled tenth frame.
+
+### For the owner to decide
+
+- **The sheet can hardly be read in a dark high-contrast theme.** With Chromium emulating forced
+  colors, the paper turns black, while the dry marks, totals and names stay nearly black.
+- **`H`, `P`, `F` and `X` do nothing on a Russian keyboard layout.** Their buttons are the only way.
+- **Windows smaller than README.md's 360 by 640 are cramped.** On a small phone on its side, 667 by
+  375, a hint shows about one line of its working at a time, and covers most of the selected box. At
+  320 wide, the Hint button runs off the edge.
+- **Finished sheets are never cleared from storage.** A Flood sheet that's solved after Fill in on
+  every frame takes 9.5 KB, so about 550 of them fill it, and then no new work is saved.
