@@ -92,6 +92,16 @@ test "each step of a hint can be read, with its marks and its box in sight, in a
   expect tab.count(css(".answers li")) == marks
 }
 
+test "on a phone, a step with long words for a frame keeps its marks and its box in sight" {
+  set_time_limit(120s)
+  tab = open_tab("/?sheet=flood-2")
+  tab.resize(360, 640)
+  for _ in 0..55 { tab.press("h") }
+  expect tab.texts(css(".answers li b")) == ["9", "a miss"] and tab.is_visible("Write it in")
+  expect_in_sight(tab, 360, 640)
+  expect_readable(tab)
+}
+
 test "a hint that grows doesn't cover a box that was picked while it was short" {
   set_time_limit(120s)
   (width, height) = each((360, 640), (800, 640), (1099, 640), (1920, 640))
