@@ -1,15 +1,15 @@
 import random
 import ../rules/bowling { Frame }
 import ../rules/deal { Deal, Level, SheetId, deal }
-import ../rules/hints { find_hint }
+import ../rules/hints { Deduction, find_hint }
 import ../rules/knowledge { Clue, Knowledge }
 import ../rules/chains { after_learning, narrowed_places }
-import ../rules/marks { mark_of }
-import ../rules/notes { Notes }
+import ../rules/marks { Mark, mark_of }
+import ../rules/notes { Notes, all_marks }
 import ../rules/options { Options }
 import ../rules/samples { line, pencil_rightly }
 import ../rules/sheet { Box, Sheet, boxes_in }
-import ./skeptic { expect_true, is_true_of, read_remark, rolls_of }
+import ./skeptic { expect_true, follow_sums, is_true_of, read_remark, rolls_of }
 
 fn text_of(explanation: Explanation) -> Text {
   sums = explanation.sums.map(terms => terms.map(term => "[{term.figure}]").join(" + "))
@@ -214,4 +214,91 @@ test "so it is with any right pencil marks, and each step goes beyond them" (
 // Words can't say exactly what a third box leaves open when it has both numbers and a spare.
 test "a step may need the pencil marks themselves, as well as its words for them" {
   expect_true_hints_from_pencil(SheetId { level: :flood, number: 3 }, 37)
+}
+
+// The ways to bowl each frame that a player can read off the sheet.
+fn read_off(notes: Notes, reading: Sheet) -> List<Options> {
+  List.filled_by(reading.lines.size, bowler => Options {
+    frames: List.filled_by(
+      10,
+      at => legal_at(at)
+        .filter(frame => is_left_open(frame, Place { bowler, frame: at }, notes, reading)),
+    ),
+  })
+}
+
+// Expects each sentence to allow the ways that are `left` and no others, so that it both follows
+// and loses nothing. Only a tenth frame's words may leave some of that to the `pencil` marks.
+fn expect_exact(sentences: [Text], left: [Options], pencil: Notes, reading: Sheet, dealt: Deal) {
+  for sentence in sentences {
+    remark = read_remark(sentence, dealt)
+    place = Place { bowler: remark.bowler, frame: remark.number - 1 }
+    var allowed = legal_at(place.frame)
+      .filter(frame => is_true_of(remark.phrase, rolls_of(frame, remark.number)))
+    if remark.number == 10
+        and boxes_in(place.bowler, 9).any(box => not pencil.candidates(box, reading).is_empty()) {
+      allowed.retain(frame => is_left_open(frame, place, pencil, reading))
+    }
+
+    expect (sentence, allowed) == (sentence, left[place.bowler].frames[place.frame])
+  }
+}
+
+fn could_be(mark: Mark, box: Box, left: [Options]) -> Bool {
+  left[box.bowler].frames[box.frame].any(frame => mark_of(frame, box.frame, box.ball) == mark)
+}
+
+// Follows a hint with nothing but the marks on the sheet and what the hint prints. The pencil marks
+// count only if it says that it relies on them.
+fn expect_to_follow(hint: Deduction, notes: Notes, dealt: Deal) {
+  reading = notes.laid_over(dealt.puzzle.sheet)
+  pencil = if hint.relies_on_pencil { copy notes } else { Notes {} }
+  var left = read_off(pencil, reading)
+  for i, step in hint.steps {
+    working = explain(step, dealt.names)
+    expect_exact(working.premises, left, pencil, reading, dealt)
+    expect_enough_premises(working, step, dealt, if hint.relies_on_pencil { notes } else { none })
+    follow_sums(working, edit left, dealt)
+    expect_exact(working.conclusions, left, pencil, reading, dealt)
+
+    var penciled_in = Notes {}
+    hint.pencil_in(edit penciled_in, i)
+    for box, note in penciled_in.boxes {
+      expect note.pencil == all_marks.filter(mark => could_be(mark, box, left))
+    }
+  }
+
+  for answer in hint.answers {
+    expect (all_marks + [:unused]).filter(mark => could_be(mark, answer.box, left)) == [answer.mark]
+  }
+}
+
+fn expect_hints_to_follow(dealt: Deal, take notes: Notes, near: Box) {
+  while find_hint(dealt.puzzle, notes, near, dealt.id.level.most_ways) is some(:deduction(next)) {
+    expect_to_follow(next, notes, dealt)
+    for answer in next.answers { notes.write(answer.box, answer.mark) }
+  }
+
+  expect dealt.puzzle.is_solved_by(notes)
+}
+
+test "each conclusion and mark of a hint follows from what it has printed" {
+  set_time_limit(120s)
+  id = SheetId { level: each(Level.splash, Level.spill, Level.flood), number: each(1..=15) }
+  expect_hints_to_follow(deal(id), Notes {}, corner)
+}
+
+test "so it does on any sheet, from any right ink and pencil marks" (id: SheetId, seed: Int) {
+  set_time_limit(120s)
+  dealt = deal(id)
+  boxes = dealt.puzzle.sheet.boxes()
+  var rng = random.new(seed), notes = Notes {}
+  share_inked = 0.3 * rng.float()
+  for box in boxes {
+    answer = dealt.puzzle.answer(box)
+    if rng.chance(share_inked) and answer != :unused { notes.write(box, answer) }
+  }
+
+  if rng.chance(0.7) { pencil_rightly(edit notes, dealt.puzzle, edit rng) }
+  expect_hints_to_follow(dealt, notes, boxes[rng.below(boxes.size)])
 }

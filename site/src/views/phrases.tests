@@ -41,13 +41,15 @@ test "many options with little in common are sorted by how they open" {
     == "either has 7 pins in all, or is a spare and starts with 2"
 }
 
-// What's said of these options, if it's false of any of them.
-fn false_phrase(frames: [Frame], at: FrameIndex) -> Text? {
+// What's said of these options, if it's false of any of them or true of any other frame.
+fn wrong_phrase(frames: [Frame], at: FrameIndex) -> Text? {
   // A hint doesn't mention a frame of which nothing is known.
   if frames.size == legal_frames(at).size { return none }
 
   phrase = what_is_known(frames, at)
-  if frames.all(frame => is_true_of(phrase, rolls_of(frame, at + 1))) { none } else { phrase }
+  is_exact =
+    legal_frames(at).all(frame => is_true_of(phrase, rolls_of(frame, at + 1)) == frames.has(frame))
+  if is_exact { none } else { phrase }
 }
 
 // The numbers that marks and sums can tell of a frame.
@@ -55,21 +57,25 @@ fn measures(frame: Frame) -> List<Int> {
   [frame.first, frame.second, frame.third, frame.first + frame.second, frame.pins()]
 }
 
-test "what's said of the frames that share a number is true of each" {
+test "what's said of the frames that share a number is true of just those" {
   at = each(0, 9)
   measure = each(0..5)
   legal = legal_frames(at)
   for low in 0..=30 {
     for high in low..=low + 2 {
       frames = legal.filter(frame => low <= measures(frame)[measure] <= high)
-      if not frames.is_empty() { expect false_phrase(frames, at) is none }
+      if not frames.is_empty() { expect wrong_phrase(frames, at) is none }
     }
   }
 }
 
-test "what's said of any options is true of each" (first_pick: u8, picks: List<u8>, is_last: Bool) {
+test "what's said of any options is true of just those" (
+  first_pick: u8,
+  picks: List<u8>,
+  is_last: Bool,
+) {
   at = if is_last { 9 } else { 0 }
   legal = legal_frames(at)
   frames = Set.of((picks + [first_pick]).map(pick => legal[Int(pick) % legal.size])).keys()
-  expect false_phrase(frames, at) is none
+  expect wrong_phrase(frames, at) is none
 }

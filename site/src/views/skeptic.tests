@@ -2,6 +2,7 @@
 // rolled. It shares no words or sums with the code that writes hints, and has to stay that way.
 import ../rules/bowling { Frame }
 import ../rules/deal { Deal }
+import ../rules/options { Options }
 import ./explain { Explanation }
 import ./sum_line { Term }
 
@@ -234,4 +235,54 @@ fn expect_true_count(step: Explanation, dealt: Deal) {
   }
 
   expect true_shares.has(share)
+}
+
+// Whether a frame could be bowled with one that scored as this tile shows.
+fn fits_tile(rolls: [Int], number: Int, tile: Term) -> Bool {
+  later = number - to_number(tile.label.replace("Frame ", ""))
+  parts = pieces(tile.figure, " + ").map(part => to_number(part))
+  match (tile.note[..], parts[..], later) {
+    ("no bonus", [pins], 0) => rolls.sum() == pins
+    ("open", [pins], 0) => kind_of(rolls) == "open" and rolls.sum() == pins
+    (_, _, 0) => kind_of(rolls) == tile.note
+    ("spare", [_, next], 1) => rolls[0] == next
+    ("strike", [_, next_two], 1) => rolls[0] < 10 and rolls[0] + rolls[1] == next_two
+    ("strike", [_, _, second], 1) => rolls[0] == 10 and (number < 10 or rolls[1] == second)
+    ("strike", [_, _, second], 2) => rolls[0] == second
+    else => true
+  }
+}
+
+// Crosses out the ways to bowl each frame that a step's printed sums rule out.
+pub fn follow_sums(step: Explanation, edit lines: [Options], dealt: Deal) {
+  if step.evidence.starts_with("The machine") { return follow_count(step, edit lines, dealt) }
+  bowler = bowler_named(pieces(step.evidence, "'s ")[0], dealt)
+  for number in 1..=10 {
+    lines[bowler].frames[number - 1].retain(
+      frame => step.sums.any(
+        sum => sum.all(tile => fits_tile(rolls_of(frame, number), number, tile))
+      )
+    )
+  }
+}
+
+fn follow_count(step: Explanation, edit lines: [Options], dealt: Deal) {
+  some([_, frame]) = gaps(step.evidence, "_ in frame _.") else panic("can't read '{step.evidence}'")
+  some([name, share]) =
+    gaps(step.reasoning, "_ knocked down _:") else panic("can't read '{step.reasoning}'")
+  (bowler, at) = (bowler_named(name, dealt), to_number(frame) - 1)
+  for mate, tile in step.sums[0] {
+    expect mate == bowler or lines[mate].frames[at].all(way => is_among(way.pins(), tile.figure))
+  }
+
+  for limit in pieces(share, " and ") {
+    pins = to_number(pieces(limit, " = ")[1])
+    if not limit.starts_with("at most") {
+      lines[bowler].frames[at].retain(way => way.pins() >= pins)
+    }
+
+    if not limit.starts_with("at least") {
+      lines[bowler].frames[at].retain(way => way.pins() <= pins)
+    }
+  }
 }
