@@ -83,6 +83,9 @@ dealt again.
   it relies on pencil marks follows from the ink alone.
 - A hint's words and printed sums. A reader that shares no words or sums with the hints holds each
   step's sentences, tiles and bonus rules against the real games, on fixed and generated sheets.
+- That each conclusion and mark of a hint follows from what it has printed and the marks on the
+  sheet, counting pencil marks only if it says that it relies on them. The same reader follows each
+  hint from those alone, and each sentence has to allow just the frames that it has left.
 - That ticks and crosses appear as you go, and a lost total as soon as the frames before or after it
   give it. So are the sums and bonus arrows beside the sheet.
 - That an illegal frame doesn't change how the rest of its line is judged.
@@ -117,8 +120,8 @@ dealt again.
   in all, which pencil marks can't show. If they and the frame's marks settle a box, there's no sum.
   The hint stays open while you pencil.
 - A hint says that it relies on them if its sums would conclude anything less from the ink alone.
-  Otherwise it leaves them out of its working. Its words for a penciled frame are true, but for a
-  tenth frame they can say less than the marks do.
+  Otherwise it leaves them out of its working. Its words for a penciled tenth frame can say less
+  than the marks do, but they keep all that its sums have found.
 - **Pencil it in** is offered by each step before a hint's last, when it would change something. In
   the frames that the steps so far drew conclusions about, each empty box that they narrowed gets
   the marks that are still possible. As with Fill in, a box that has some gains none, and is never
@@ -132,6 +135,8 @@ dealt again.
 - A strike is written in a frame's first box. If it's erased, so is the empty box beside it, which
   would give it away.
 - Totals are erased too, but you only have to recover the rolls.
+- A hint's words for a frame allow just the ways to bowl it that are still possible, as in "either
+  has 3 pins in all, or starts with 3". So the next step can be checked from them.
 - In any window from 360 by 640 up, "Write it in" comes with all of its marks in sight, and each
   step opens at its beginning with the selected box in sight. Working that doesn't fit scrolls by
   itself, and says "More below" until you reach its end.

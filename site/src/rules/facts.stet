@@ -1,4 +1,4 @@
-// Boils a frame's options down to a few facts that can be put in words.
+// Boils a frame's options down to a few facts that can be put in words, and that lose nothing.
 import ./bowling { Frame, FrameIndex, last_frame }
 import ./options { legal_at }
 
@@ -32,17 +32,22 @@ fn Fact.holds_for(self, frame: Frame, at: FrameIndex) -> Bool {
   measure(frame, at, @aspect) is some(value) and @values.has(value)
 }
 
+fn fits(frame: Frame, facts: [Fact], at: FrameIndex) -> Bool {
+  facts.all(fact => fact.holds_for(frame, at))
+}
+
 fn fitting(facts: [Fact], at: FrameIndex) -> Int {
-  legal_at(at).count(frame => facts.all(fact => fact.holds_for(frame, at)))
+  legal_at(at).count(frame => fits(frame, facts, at))
+}
+
+fn values_of(frames: [Frame], at: FrameIndex, aspect: Aspect) -> List<Int> {
+  Set.of(frames.filter_map(frame => measure(frame, at, aspect))).keys().sorted()
 }
 
 // The facts that are true of all these frames, less any that the others imply.
 fn shared_facts(frames: [Frame], at: FrameIndex) -> List<Fact> {
   var facts = Aspect.all
-    .map(aspect => Fact {
-      aspect,
-      values: Set.of(frames.filter_map(frame => measure(frame, at, aspect))).keys().sorted(),
-    })
+    .map(aspect => Fact { aspect, values: values_of(frames, at, aspect) })
     .filter(fact => frames.all(frame => fact.holds_for(frame, at)))
 
   tightest = fitting(facts, at)
@@ -61,14 +66,77 @@ fn shared_facts(frames: [Frame], at: FrameIndex) -> List<Fact> {
 // A reader can hold one choice of values in mind, but not several that depend on each other.
 pub fn is_easy_to_read(facts: [Fact]) -> Bool { facts.count(fact => fact.values.size > 1) <= 1 }
 
-// Each of the frames has all the facts in one of these lists. Openings get a list each if that says
-// more, as for "a strike, or a spare that starts with 7".
-pub fn describe(frames: [Frame], at: FrameIndex) -> List<List<Fact>> {
-  together = shared_facts(frames, at)
-  if fitting(together, at) == frames.size and is_easy_to_read(together) { return [together] }
+fn grouped_by(aspect: Aspect, frames: [Frame], at: FrameIndex) -> List<List<Frame>> {
+  values_of(frames, at, aspect)
+    .map(value => frames.filter(frame => measure(frame, at, aspect) == value))
+}
 
-  Opening.all
-    .map(opening => frames.filter(frame => opening_of(frame) == opening))
-    .filter(group => not group.is_empty())
-    .map(group => shared_facts(group, at))
+// Some of a frame's options, and the facts that they share.
+pub type Case { pub readonly frames: List<Frame>, pub readonly facts: List<Fact> }
+
+fn Case.of(frames: [Frame], at: FrameIndex) -> Case {
+  Case { frames: frames.list(), facts: shared_facts(frames, at) }
+}
+
+fn Case.rules_out(self, others: [Frame], at: FrameIndex) -> Bool {
+  not others.any(frame => fits(frame, @facts, at))
+}
+
+// Sorts the frames into cases, none of whose facts fit any of the `others`.
+pub fn describe(frames: [Frame], others: [Frame], at: FrameIndex) -> List<Case> {
+  together = Case.of(frames, at)
+  if fitting(together.facts, at) == frames.size and is_easy_to_read(together.facts) {
+    return [together]
+  }
+
+  // A bowler wouldn't say "starts with 9 or 10", so strikes are kept apart.
+  cases_for(frames.filter(frame => not frame.is_strike()), others, at)
+    + cases_for(frames.filter(frame => frame.is_strike()), others, at)
+}
+
+// Each opening gets a case if that says enough, as for "a strike, or a spare that starts with 7".
+fn cases_for(frames: [Frame], others: [Frame], at: FrameIndex) -> List<Case> {
+  by_opening = grouped_by(:opening, frames, at).map(group => Case.of(group, at))
+  if by_opening.all(case => case.rules_out(others, at)) { return by_opening }
+
+  // Lone frames go last, as exceptions.
+  overlapping_cases(frames, others, at)
+    .sorted_by(case => (case.frames.size == 1, case.frames[0].first, case.frames[0].second))
+}
+
+// Covers the frames with the widest cases that it can, as for "has 3 pins in all, or starts with
+// 3".
+fn overlapping_cases(frames: [Frame], others: [Frame], at: FrameIndex) -> List<Case> {
+  choices = (grouped_by(:opening, frames, at) + [frames.list()])
+    .flat_map(group => Aspect.all.flat_map(aspect => grouped_by(aspect, group, at)))
+    .map(group => Case.of(group, at))
+    .filter(case => case.rules_out(others, at))
+  var cases = List<Case>(), left = frames.list()
+  while not left.is_empty() {
+    widest = choices
+        .filter(case => case.frames.any(frame => left.has(frame)))
+        .min_by(case => (-case.frames.count(frame => left.has(frame)), case.facts.size))
+      else panic("frames that open alike and differ only in their last roll are always a choice")
+
+    // A case repeats frames that are already covered only if that saves words.
+    new_part = Case.of(left.filter(frame => widest.frames.has(frame)), at)
+    plainest = if widest.facts.size < new_part.facts.size { widest } else { new_part }
+    left.retain(frame => not widest.frames.has(frame))
+    add_case(edit cases, plainest, others, at)
+  }
+
+  cases
+}
+
+// Joins it to an earlier case if one fact does for both, as for "starts with 8 or 9".
+fn add_case(edit cases: List<Case>, take case: Case, others: [Frame], at: FrameIndex) {
+  for edit earlier in cases {
+    both = Case.of(Set.of(earlier.frames + copy case.frames).keys(), at)
+    if both.facts.size == 1 and both.rules_out(others, at) {
+      earlier = both
+      return
+    }
+  }
+
+  cases.push(case)
 }

@@ -1,8 +1,9 @@
 // Writes out one step of a hint: the evidence, what's known, the arithmetic and what follows.
-import ../rules/bowling { FrameIndex }
+import ../rules/bowling { FrameIndex, last_frame }
 import ../rules/chains { Place }
 import ../rules/counts { pins_left }
 import ../rules/hints { Step }
+import ../rules/knowledge { Knowledge }
 import ../rules/options { Range, legal_at }
 import ../rules/scoring { Scoring }
 import ../rules/spans { Span, Way, ways_to_score }
@@ -28,19 +29,23 @@ pub fn explain(step: Step, names: [Text]) -> Explanation {
   }
 }
 
+// Says just what's known of a frame. It would take too many words to repeat all that a tenth
+// frame's pencil marks rule out, so there the words and the marks say it together.
+fn sentence(step: Step, known: Knowledge, place: Place, name: Str) -> Text {
+  (bowler, at) = (place.bowler, place.frame)
+  among = if at == last_frame { step.start.lines[bowler].frames[at] } else { legal_at(at) }
+  "{name}'s frame {at + 1} {what_is_known(known.lines[bowler].frames[at], among, at)}."
+}
+
 fn conclusions(step: Step, name: Str) -> List<Text> {
-  step.findings.map(place => {
-    frames = step.after.lines[place.bowler].frames[place.frame]
-    "{name}'s frame {place.frame + 1} {what_is_known(frames, place.frame)}."
-  })
+  step.findings.map(place => sentence(step, step.after, place, name))
 }
 
 // What was known of these frames before the step, leaving out those of which nothing was.
 fn premises(step: Step, bowler: Size, frames: [FrameIndex], name: Str) -> List<Text> {
-  options = step.before.lines[bowler].frames
   frames
-    .filter(at => options[at].size < legal_at(at).size)
-    .map(at => "{name}'s frame {at + 1} {what_is_known(options[at], at)}.")
+    .filter(at => step.before.lines[bowler].frames[at].size < legal_at(at).size)
+    .map(at => sentence(step, step.before, Place { bowler, frame: at }, name))
 }
 
 fn explain_totals(step: Step, bowler: Size, span: Span, name: Str) -> Explanation {

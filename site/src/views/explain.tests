@@ -45,7 +45,7 @@ fn explanations(level: Level, number: Int) -> List<Explanation> {
 fn explained(lines: [Str], count: Int, clue: Clue) -> Text {
   before = Knowledge(Sheet { lines: lines.map(text => line(text)), counts: List.filled(10, count) })
   after = after_learning(before, [clue], 4)
-  step = Step { clue, before, after, findings: narrowed_places(before, after) }
+  step = Step { clue, start: before, before, after, findings: narrowed_places(before, after) }
   names: List<Text> = ["Ada", "Bud", "Cleo"]
   text_of(explain(step, names[..lines.size]))
 }

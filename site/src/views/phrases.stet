@@ -1,6 +1,6 @@
 // Puts what's known of a frame into words.
 import ../rules/bowling { Frame, FrameIndex }
-import ../rules/facts { Fact, Opening, describe, is_easy_to_read }
+import ../rules/facts { Case, Fact, Opening, describe, is_easy_to_read }
 import ../rules/marks { Mark, box_count, mark_of }
 import ./words { spoken }
 
@@ -63,15 +63,30 @@ fn frame_words(frame: Frame, at: FrameIndex) -> Text {
 }
 
 const most_spelled_out = 5
+const most_spelled_out_in_a_case = 3
+
+// A bowler would say "is 7 then 2", and not "has 9 pins in all and starts with 7".
+fn clauses_for(case: Case, at: FrameIndex) -> List<Text> {
+  is_roundabout = if case.frames.size == 1 {
+    case.facts.size > 1 and not case.facts.any(fact => fact.aspect == :opening)
+  } else {
+    case.frames.size <= most_spelled_out_in_a_case and not is_easy_to_read(case.facts)
+  }
+
+  if not is_roundabout { return [listed(case.facts.map(fact_words), "and")] }
+  case.frames.map(frame => "is {frame_words(frame, at)}")
+}
 
 // Finishes a sentence about a frame that has these options, as in "is open and has 8 pins in all".
-pub fn what_is_known(frames: [Frame], at: FrameIndex) -> Text {
-  cases = describe(frames, at)
-  is_plain = cases is [facts] and is_easy_to_read(facts) and (facts.size == 1 or frames.size > 3)
+// The words fit no other frame `among` those given.
+pub fn what_is_known(frames: [Frame], among: [Frame], at: FrameIndex) -> Text {
+  cases = describe(frames, among.filter(frame => not frames.has(frame)), at)
+  is_plain =
+    cases is [case] and is_easy_to_read(case.facts) and (case.facts.size == 1 or frames.size > 3)
   if frames.size == 1 or (frames.size <= most_spelled_out and not is_plain) {
     return "is {frames.map(frame => frame_words(frame, at)).join(", or ")}"
   }
 
-  clauses = cases.map(facts => listed(facts.map(fact_words), "and"))
+  clauses = cases.flat_map(case => clauses_for(case, at))
   if clauses.size > 1 { "either {clauses.join(", or ")}" } else { clauses.join("") }
 }

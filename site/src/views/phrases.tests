@@ -2,7 +2,7 @@ import ../rules/bowling { legal_frames }
 import ./skeptic { is_true_of, rolls_of }
 
 fn known(at: FrameIndex, is_possible: fn(Frame) -> Bool) -> Text {
-  what_is_known(legal_frames(at).filter(is_possible), at)
+  what_is_known(legal_frames(at).filter(is_possible), legal_frames(at), at)
 }
 
 expect numbers([0, 1, 2, 5, 7, 8]) == "0 to 2, 5, 7 or 8"
@@ -41,12 +41,28 @@ test "many options with little in common are sorted by how they open" {
     == "either has 7 pins in all, or is a spare and starts with 2"
 }
 
+test "options that overlap are given as a bowler would give them" {
+  expect known(0, frame => frame.first == 3 or frame.pins() == 3)
+    == "either has 3 pins in all, or starts with 3"
+  expect known(9, frame => frame.first >= 9 or frame.pins() == 8)
+    == "either has 8 pins in all, or starts with 9, or is a strike"
+  expect known(0, frame => frame.first is 8 | 9 or frame.pins() == 7)
+    == "either has 7 pins in all, or starts with 8 or 9"
+}
+
+test "a few options that fit no pattern are spelled out beside those that do" {
+  expect known(0, frame => frame.pins() == 4 or 2 * frame.first + frame.second == 3)
+    == "either has 4 pins in all, or is a miss then 3, or is 1 then 1"
+  expect known(0, frame => frame.is_spare() or 2 * frame.first + frame.second == 16)
+    == "either is 7 then 2, or is 8 then a miss, or is a spare"
+}
+
 // What's said of these options, if it's false of any of them or true of any other frame.
 fn wrong_phrase(frames: [Frame], at: FrameIndex) -> Text? {
   // A hint doesn't mention a frame of which nothing is known.
   if frames.size == legal_frames(at).size { return none }
 
-  phrase = what_is_known(frames, at)
+  phrase = what_is_known(frames, legal_frames(at), at)
   is_exact =
     legal_frames(at).all(frame => is_true_of(phrase, rolls_of(frame, at + 1)) == frames.has(frame))
   if is_exact { none } else { phrase }
@@ -77,5 +93,20 @@ test "what's said of any options is true of just those" (
   at = if is_last { 9 } else { 0 }
   legal = legal_frames(at)
   frames = Set.of((picks + [first_pick]).map(pick => legal[Int(pick) % legal.size])).keys()
+  expect wrong_phrase(frames, at) is none
+}
+
+// A way to score fixes a number or two, so these are shaped like what sums leave.
+test "so it is of what several ways to score leave" (
+  first_way: (u8, u8),
+  ways: List<(u8, u8)>,
+  is_last: Bool,
+) {
+  at = if is_last { 9 } else { 0 }
+  legal = legal_frames(at)
+  frames = legal.filter(frame => (ways + [first_way]).any(((measure, pick)) => {
+    measures(frame)[measure % 5] == measures(legal[Int(pick) % legal.size])[measure % 5]
+  }))
+
   expect wrong_phrase(frames, at) is none
 }
