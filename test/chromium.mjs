@@ -54,7 +54,11 @@ async function openTab(sendToBrowser, url, { width, height, pixelRatio, media })
     return result.value;
   }
 
-  const settle = () => run(() => new Promise((done) => requestAnimationFrame(() => setTimeout(done))));
+  // Waits for the page to be drawn, and skips to the end of anything that's moving.
+  const settle = () => run(async () => {
+    await new Promise((done) => requestAnimationFrame(() => setTimeout(done)));
+    for (const animation of document.getAnimations()) animation.finish();
+  });
   const has = (selector) => run((wanted) => document.querySelector(wanted) !== null, selector);
 
   await send("Emulation.setDeviceMetricsOverride", { width, height, deviceScaleFactor: pixelRatio, mobile: false });

@@ -63,32 +63,77 @@ async function expectToStandOut(tab, scene, selector) {
   }
 }
 
-// On Splash 1, this crosses Lou's 46 and pencils Ned's frame 5.
-async function writeSomeWork(tab) {
-  for (const [box, key] of [["0-0-1", "0"], ["0-1-1", "2"], ["1-4-0", "f"]]) {
-    await tab.click(`#box-${box}`);
-    await tab.press(key);
+// The browser recolors text and backgrounds, but not drawings. This finds all the writing in those,
+// wherever it is, and the lines that point to it. Each kind is measured apart, as they can overlap.
+const writing = ".handwriting:not(:disabled *), svg text";
+const pointers = [".sign > *", ".cursor", ".bonus", ".ring"];
+
+async function expectAllToStandOut(tab, scene) {
+  await expectToStandOut(tab, scene, writing);
+  for (const selector of pointers) {
+    if (await tab.has(selector)) await expectToStandOut(tab, scene, selector);
   }
 }
 
-const usableKeys = ".key:enabled .handwriting";
+// Expects the first match of each selector to have a color that's far from the others'.
+async function expectToDiffer(tab, scene, selectors) {
+  const seen = [];
+  for (const selector of selectors) {
+    const [{ color }] = await measure(tab, selector);
+    for (const other of seen) {
+      const distance = Math.hypot(...color.map((value, i) => value - other.color[i]));
+      if (distance < 100) fail(`${scene}: ${selector} looks like ${other.selector}`);
+    }
+
+    seen.push({ selector, color });
+  }
+}
+
+async function write(tab, box, keys) {
+  await tab.click(`#box-${box}`);
+  await tab.press(keys);
+}
+
+// Goes through all that the page draws, on Splash 1.
+async function tour(tab, name) {
+  await tab.press("hh");
+  await expectAllToStandOut(tab, `${name}, a hint`);
+  await tab.click("[aria-label='Close the hint']");
+
+  // This crosses Lou's 46, and pencils Ned's frame 5.
+  for (const [box, key] of [["0-0-1", "0"], ["0-1-1", "2"], ["1-4-0", "f"]]) await write(tab, box, key);
+  await expectAllToStandOut(tab, `${name}, in ink`);
+  await expectToDiffer(tab, name, [".ink", ".pencil > *", "#total-0-2.wrong > .handwriting"]);
+  await expectToDiffer(tab, name, [".ink", ".survived"]);
+
+  // Taking out the 8 leaves keys that are pressed and keys that aren't.
+  await tab.press("p8");
+  await expectAllToStandOut(tab, `${name}, in pencil`);
+  await tab.press("p");
+
+  await write(tab, "0-1-1", "9");
+  await expectAllToStandOut(tab, `${name}, an illegal frame`);
+  await expectToDiffer(tab, name, [".ink", ".illegal .ink"]);
+
+  await tab.click("[aria-label='How to play']");
+  await tab.click(".help svg");
+  await expectToStandOut(tab, `${name}, the example`, ".help .handwriting");
+  await expectToDiffer(tab, name, [".help .ink", ".help .survived"]);
+  await tab.click(".help footer button");
+
+  while (!(await tab.has(".finish"))) await tab.press("h");
+  await expectAllToStandOut(tab, `${name}, finished`);
+}
 
 await withSite(process.env.SITE, async (open) => {
   for (const theme of ["dark", "light"]) {
     const media = { "forced-colors": "active", "prefers-color-scheme": theme, "prefers-reduced-motion": "reduce" };
-    const tab = await open("/?sheet=splash-1", { width: 1280, height: 800, pixelRatio: 2, media });
-    await writeSomeWork(tab);
-    for (const selector of [
-      ".name", ".survived", ".total > .handwriting", ".ink", ".pencil > .handwriting",
-      "#total-0-2.wrong > .handwriting", ".cursor", usableKeys,
-    ]) await expectToStandOut(tab, theme, selector);
 
-    // Taking out the 8 leaves keys of both kinds.
-    await tab.press("p8");
-    await expectToStandOut(tab, `${theme}, penciling`, usableKeys);
-    await tab.click("[aria-label='How to play']");
-    await tab.click(".help svg");
-    await expectToStandOut(tab, `${theme}, help`, ".help .handwriting");
-    await tab.close();
+    // Each window is high enough for the whole sheet, so that the keypad covers none of it.
+    for (const [width, height] of [[1280, 640], [390, 1500]]) {
+      const tab = await open("/?sheet=splash-1", { width, height, pixelRatio: 2, media });
+      await tour(tab, `${theme} at ${width}`);
+      await tab.close();
+    }
   }
 });
