@@ -20,7 +20,7 @@ with a screen reader. It needs Node 22.15 or later, and Chromium for a few tests
 
     stet run --watch    # serves it at http://127.0.0.1:8080
     stet prove          # proves the claims
-    stet test           # runs the tests
+    stet test --scripts # runs the tests
     stet release        # writes the site to site/dist
 
 ## The rules that it keeps
@@ -93,6 +93,8 @@ dealt again.
   hints. What a hint keeps in sight is measured in Chromium, for hints of up to 13 marks. Pencil
   marks can let one sum settle that many, and no sum on 2,000 Flood sheets reaches more. From ink
   alone, the most that 600 sheets of each level gave was eight.
+- That the drawn writing stands out by 3 to 1 in dark and light forced colors. That's measured in
+  the pixels of Chromium's two emulated themes, and hasn't been tried with a real one.
 
 ## Pencil marks
 
@@ -140,6 +142,8 @@ dealt again.
 - In any window from 360 by 640 up, "Write it in" comes with all of its marks in sight, and each
   step opens at its beginning with the selected box in sight. Working that doesn't fit scrolls by
   itself, and says "More below" until you reach its end.
+- In a high-contrast theme the sheet, the keypad and the example take that theme's colors. Dry marks
+  and pencil marks have the color of its text, and ink that of its links. What's wrong is still red.
 - Opening a hint counts in the results, unless it's the one that was last opened on that sheet and
   the ink reads as it did then. The same sums and marks are the same hint, whichever of their frames
   it points to first, and whatever you've penciled since. If your penciling lets it skip a sum, it's
@@ -165,7 +169,7 @@ dealt again.
 
 ## The code
 
-It's all in site/src.
+It's all in site/src, but for the script in test/ that measures high-contrast themes.
 
 - rules/ has no state or views. Read bowling, sheet, knowledge and puzzle for the promise of one
   answer, then deal, and then pencil, chains, mistakes and hints. audit has the ticks and crosses,

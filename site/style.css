@@ -14,6 +14,25 @@
   --gold: #ffc94d;
   --old-ink: #26222b;
   --ink: #1746c2;
+  --pencil: #37393f;
+}
+
+/* A high-contrast theme recolors text and backgrounds but not drawings, so these take its colors
+   here. It has none for right and wrong, which just follow it from light to dark. */
+@media (forced-colors: active) {
+  svg {
+    --paper: Canvas;
+    --teal: color-mix(in srgb, CanvasText 60%, Canvas);
+    --old-ink: CanvasText;
+    --ink: LinkText;
+    --pencil: CanvasText;
+    --red: #b00d0d;
+    --green: #0b6629;
+  }
+}
+
+@media (forced-colors: active) and (prefers-color-scheme: dark) {
+  svg { --red: #ff8577; --green: #6fdc8c }
 }
 
 :root { background: var(--table) url(/formica.svg) }

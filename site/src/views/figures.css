@@ -9,3 +9,8 @@
 
 .sign { fill: none; stroke: var(--green); stroke-width: 2.5; stroke-linecap: round; stroke-linejoin: round }
 .wrong .sign { stroke: var(--red) }
+
+@media (forced-colors: active) {
+  .tape { fill: Canvas; stroke: CanvasText }
+  .tape-label, .count { fill: CanvasText }
+}

@@ -20,11 +20,16 @@
 .pinned .name { fill: var(--paper); font-size: 21px }
 
 .cursor { fill: none; stroke: var(--ink); stroke-width: 4.5; pointer-events: none }
-.cursor.penciling { stroke: #37393f; stroke-dasharray: 7 4 }
+.cursor.penciling { stroke: var(--pencil); stroke-dasharray: 7 4 }
 
 .stamp { opacity: 0.85 }
 .stamp rect { fill: none; stroke: var(--red); stroke-width: 4 }
 .stamp text { fill: var(--red); font: 800 25px var(--font-sans); letter-spacing: 0.08em }
+
+/* A high-contrast theme drops the gradient, which would let the table show through. */
+@media (forced-colors: active) {
+  .paper { background: Canvas; outline: 1px solid }
+}
 
 @media (prefers-reduced-motion: no-preference) {
   .stamp { animation: stamp 0.35s ease-in }

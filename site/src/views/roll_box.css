@@ -9,7 +9,11 @@
 .ink { stroke: var(--ink) }
 .illegal .ink { stroke: var(--red) }
 .illegal .box { fill: rgb(192 49 42 / 0.16); stroke: var(--red); stroke-opacity: 1; stroke-dasharray: 4 3 }
-.pencil { stroke: #37393f }
+.pencil { stroke: var(--pencil) }
+
+@media (forced-colors: active) {
+  .roll:hover .box { fill-opacity: 0.3 }
+}
 
 @media (prefers-reduced-motion: no-preference) {
   .ink :global(path) { stroke-dasharray: 1.1; animation: write 0.28s ease-out }

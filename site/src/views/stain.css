@@ -13,3 +13,8 @@ svg {
 .wet { stroke: #73390d }
 .straw { fill: none; stroke: #fffaf0; stroke-width: 6; stroke-linejoin: round }
 .stripes { stroke: var(--teal); stroke-dasharray: 6 7 }
+
+/* The writing on it may be light, so the drink only tints the paper. */
+@media (forced-colors: active) and (prefers-color-scheme: dark) {
+  .wet { opacity: 0.3 }
+}
