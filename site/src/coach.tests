@@ -3,7 +3,7 @@ import random
 import test_tabs { BrowserTab, css, open_tab, role }
 import ./reading {
   all_penciled, arrows, box, drawn_line, open_but_for_roys, open_with, pencil, penciled, play_until,
-  selected, write,
+  selected, start_over, write,
 }
 import ./rules/deal { SheetId, deal }
 import ./views/explain { explain }
@@ -480,4 +480,65 @@ test "a step that relies on pencil marks can be penciled in too" {
   for label in ["Hint", "Show me how", "Pencil it in"] { tab.click(label) }
   expect hint_words(tab).has("So Roy's frame 7 is 4 then 5, or 5 then 3, or 6 then 1.")
   expect all_penciled(tab) == ["1-6-0 456", "1-6-1 135"] and tab.is_visible(notice)
+}
+
+fn is_open(tab: BrowserTab) -> Bool { tab.count(css(".hint")) == 1 }
+
+// Lou's frame 1 is 7 then a miss.
+fn open_hint_from_a_penciled_miss() -> BrowserTab {
+  tab = open_tab("/?sheet=splash-1")
+  pencil(tab, 0, 0, 1, "0")
+  tab.press("h")
+  expect tab.is_visible("It comes from your pencil marks, with no sum.")
+  tab
+}
+
+test "a yes to Start over closes a hint that came from pencil marks, and a no doesn't" {
+  tab = open_hint_from_a_penciled_miss()
+  tab.click(role(:button, "Start over"))
+  tab.click("Keep my work")
+  expect is_open(tab)
+  start_over(tab)
+  expect not is_open(tab)
+  tab.click("Hint")
+  expect hint_words(tab)[1..] == ["Look at what Lou scored in frame 1."]
+}
+
+test "so does Undo, and Redo doesn't bring it back" {
+  tab = open_hint_from_a_penciled_miss()
+  tab.click("Undo")
+  expect not is_open(tab)
+  tab.click("Redo")
+  expect not is_open(tab) and penciled(tab, 0, 0, 1) == "–"
+}
+
+test "so does penciling another roll beside the one that it came from" {
+  tab = open_hint_from_a_penciled_miss()
+  pencil(tab, 0, 0, 1, "1")
+  expect not is_open(tab)
+}
+
+test "a hint that relies on pencil marks stays open until a box allows more than it did" {
+  tab = open_but_for_roys(6)
+  pencil(tab, 1, 6, 0, "67")
+  for key in ["h", "h"] { tab.press(key) }
+  for (ball, keys) in [(0, "7"), (1, "012"), (0, "7")] {
+    pencil(tab, 1, 6, ball, keys)
+    expect tab.is_visible(notice)
+  }
+
+  pencil(tab, 1, 6, 0, "5")
+  expect not is_open(tab)
+}
+
+test "a hint that doesn't rely on pencil marks outlasts more of them, but not Start over" {
+  tab = open_tab("/?sheet=splash-1")
+  pencil(tab, 0, 8, 0, "89")
+  write(tab, 0, 0, 1, "h")
+  pencil(tab, 0, 8, 0, "7")
+  expect hint_words(tab)[1..] == ["Look at what Lou scored in frame 1."]
+  start_over(tab)
+  expect not is_open(tab)
+  tab.click("Undo")
+  expect not is_open(tab)
 }

@@ -1,6 +1,6 @@
 // Reads the sheet back from what the page has drawn.
 import json
-import test_tabs { BrowserTab, css, open_tab }
+import test_tabs { BrowserTab, css, open_tab, role }
 import ./rules/deal { SheetId, deal }
 import ./rules/hints { Deduction, find_hint }
 import ./rules/notes { Notes }
@@ -97,6 +97,11 @@ pub fn write(tab: BrowserTab, bowler: Int, frame: Int, ball: Int, key: Str) {
 pub fn pencil(tab: BrowserTab, bowler: Int, frame: Int, ball: Int, keys: Str) {
   tab.click(box(bowler, frame, ball))
   for key in "p{keys}p".chars { tab.press("{key}") }
+}
+
+pub fn start_over(tab: BrowserTab) {
+  tab.click(role(:button, "Start over"))
+  tab.click("Rub it all out")
 }
 
 // The ids of the boxes, totals and counts that have a class, in the order of the sheet.

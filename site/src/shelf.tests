@@ -1,6 +1,6 @@
 import random { Rng }
 import test_tabs { BrowserTab, css, open_tab, role, wait }
-import ./reading { drawn_line, penciled, write }
+import ./reading { drawn_line, penciled, start_over, write }
 
 with test_tabs
 
@@ -66,11 +66,6 @@ test "Undo doesn't wipe out what another tab wrote while this one was at another
   expect drawn_line(one, 0).starts_with("72=7 3/") and one.is_disabled("Undo")
   for key in ["1", "ctrl+z", "ctrl+z"] { one.press(key) }
   expect drawn_line(one, 0).starts_with("72=7 3/")
-}
-
-fn start_over(tab: BrowserTab) {
-  tab.click(role(:button, "Start over"))
-  tab.click("Rub it all out")
 }
 
 test "starting over can be undone" {
