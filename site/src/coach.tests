@@ -1,6 +1,6 @@
 import json { Json }
-import random
-import test_tabs { BrowserTab, css, open_tab, role }
+import random { Rng }
+import test_tabs { BrowserTab, css, open_tab, role, wait }
 import ./reading {
   all_penciled, arrows, box, drawn_line, open_but_for_roys, open_with, pencil, penciled, play_until,
   selected, start_over, write,
@@ -541,4 +541,66 @@ test "a hint that doesn't rely on pencil marks outlasts more of them, but not St
   expect not is_open(tab)
   tab.click("Undo")
   expect not is_open(tab)
+}
+
+// Three of Lou's boxes on Splash 1, each with its true roll and all that can be penciled there.
+const trial_boxes: List<(Int, Int, Text, Text)> = [
+  (0, 1, "–", "–12456789/"), (8, 0, "8", "–123456789X"), (8, 1, "/", "–123456789/"),
+]
+
+// What each of them allows, going by the marks that are drawn.
+fn allowed_rolls(tab: BrowserTab) -> List<Text> {
+  trial_boxes.map(((frame, ball, _, all)) => {
+    drawn = penciled(tab, 0, frame, ball)
+    if drawn.is_empty() { all } else { drawn }
+  })
+}
+
+// Changes the pencil marks in one of the ways that there are, here or in the other tab.
+fn change_pencil_marks(tab: BrowserTab, other: BrowserTab, edit rng: Rng) {
+  (frame, ball, _, _) = trial_boxes[rng.below(trial_boxes.size)]
+  match rng.below(8) {
+    0 => tab.press("ctrl+z")
+    1 => tab.press("ctrl+y")
+    2 => write(tab, 0, frame, ball, "f")
+    3 => write(tab, 0, frame, ball, "backspace")
+    4 => pencil(other, 0, frame, ball, "{rng.below(10)}")
+    else => pencil(tab, 0, frame, ball, "{rng.below(10)}")
+  }
+
+  wait(1s)
+}
+
+test "however the pencil marks change, a hint closes just when it relied on one that has gone" {
+  set_time_limit(120s)
+  var rng = random.new(each(1..=24))
+  tab = open_tab("/?sheet=splash-1")
+  other = open_tab("/?sheet=splash-1")
+  for (frame, ball, truth, _) in trial_boxes {
+    if rng.chance(0.3) { write(tab, 0, frame, ball, "f") }
+    if penciled(tab, 0, frame, ball) == "" and rng.chance(0.7) {
+      pencil(tab, 0, frame, ball, truth.replace("–", "0"))
+    }
+  }
+
+  tab.press("h")
+  expect tab.is_visible("Show me how")
+  relies = tab.has_text(css(".hint"), "your pencil marks")
+  at_first = allowed_rolls(tab)
+  var should_be_open = true
+  for _ in 0..6 {
+    change_pencil_marks(tab, other, edit rng)
+    for i, now in allowed_rolls(tab) {
+      if relies and now.chars.list().any(roll => not at_first[i].contains("{roll}")) {
+        should_be_open = false
+      }
+    }
+
+    expect is_open(tab) == should_be_open
+  }
+
+  if not tab.is_disabled(role(:button, "Start over")) {
+    start_over(tab)
+    expect not is_open(tab)
+  }
 }
