@@ -49,6 +49,9 @@ with a screen reader. It needs Node 22.15 or later, and Chromium for a few tests
   and it blames such a box. It never blames one in which no ball was rolled.
 - Any other hint offers at least one mark, whatever you've penciled. Each is the true one, and goes
   in an empty box. The reasons that it gives are only tested.
+- A hint that relies on pencil marks is out of date whenever they allow a way to bowl a frame that
+  they ruled out when it opened. Penciling a blank box, or taking out some of a box's marks but not
+  all, never makes it so. That the page then closes it is only tested.
 - Fill in and Pencil it in never change ink, add to a box that has pencil marks, or empty one. While
   your ink and pencil marks are right, neither leaves a true roll out of a box. Fill in changes only
   its own frame, and Pencil it in only the frames that the hint has drawn conclusions about so far.
@@ -120,10 +123,12 @@ dealt again.
 - **Any other hint starts from them** and your ink together, and no step finds only what they
   already show. A step may still find how a frame's boxes go together, such as that they have 7 pins
   in all, which pencil marks can't show. If they and the frame's marks settle a box, there's no sum.
-  The hint stays open while you pencil.
 - A hint says that it relies on them if its sums would conclude anything less from the ink alone.
   Otherwise it leaves them out of its working. Its words for a penciled tenth frame can say less
   than the marks do, but they keep all that its sums have found.
+- A hint that says it relies on them closes as soon as any box allows a roll that its pencil marks
+  ruled out when the hint opened, whether by a new mark, Rub out, Undo or another tab. That goes by
+  the box's own marks, even if the roll couldn't be bowled there. Other penciling leaves it open.
 - **Pencil it in** is offered by each step before a hint's last, when it would change something. In
   the frames that the steps so far drew conclusions about, each empty box that they narrowed gets
   the marks that are still possible. As with Fill in, a box that has some gains none, and is never
@@ -158,7 +163,7 @@ dealt again.
   as a spare.
 - Start over asks first, and rubs nothing out until you say yes. Keeping the work has the focus, and
   Escape, Back or a reload keeps it too. No key reaches the sheet meanwhile. A yes clears that sheet
-  alone. It keeps the count of hints, since you've seen them.
+  alone, and closes any hint. It keeps the count of hints, since you've seen them.
 - Each sheet has its own Undo, which lasts until the page is closed or reloaded, or another tab
   changes that sheet. It's the only way back from Start over.
 - An address can have its level in any mix of capitals. One whose sheet can't be read opens the

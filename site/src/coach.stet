@@ -4,17 +4,22 @@ import ./play
 import ./rules/deal { SheetId }
 import ./rules/hints { Hint, Step, find_hint }
 import ./rules/notes { Notes }
+import ./rules/pencil { allows_more }
 import ./rules/sheet { Box, Sheet }
 import ./shelf
 
-// `reading` is the sheet that the hint is about. At `stage` 0, it only says where to look.
-data Asked { hint: Hint, reading: Sheet, stage: Size = 0 }
+// `reading` and `notes` are as they were when it opened. At `stage` 0, it only says where to look.
+data Asked { hint: Hint, reading: Sheet, notes: Notes, stage: Size = 0 }
 
-// New ink or another sheet makes a hint out of date. Pencil marks only do if it blames them.
+// New ink or another sheet makes a hint out of date. Pencil marks only do if it speaks of them.
 fn Asked.is_current(self, reading: Sheet, notes: Notes) -> Bool {
   if @reading != reading { return false }
-  :omission(box, candidates) = @hint else return true
-  notes.candidates(box, reading) == candidates
+  match @hint {
+    :mistake(_) => true
+    :omission(box, candidates) => notes.candidates(box, reading) == candidates
+    :deduction(deduction) =>
+      not (deduction.relies_on_pencil and allows_more(notes, @notes, reading))
+  }
 }
 
 var asked: Asked? = none
@@ -84,8 +89,11 @@ pub fn go_back() {
   if @stage > 0 { turn_to(@stage - 1) }
 }
 
+// Closes the hint, and leaves the focus where it is.
+pub fn forget() { @asked = none }
+
 pub fn close() {
-  @asked = none
+  forget()
   Window.focus(pen.id_of(pen.selected))
 }
 
@@ -109,7 +117,7 @@ fn ask() {
     and last.reading == play.reading
     and last.hint.is_same_as(found)
   if not is_repeat { play.count_hint() }
-  opened = Asked { hint: found, reading: play.reading }
+  opened = Asked { hint: found, reading: play.reading, notes: play.notes }
   @last_asked[shelf.id] = opened
   @asked = opened
   pen.select(box)

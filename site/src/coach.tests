@@ -531,6 +531,17 @@ test "a hint that relies on pencil marks stays open until a box allows more than
   expect not is_open(tab)
 }
 
+// Lou's frame 9 is blank, so Fill in gives its boxes every roll that they can hold.
+test "rubbing out pencil marks that ruled nothing out doesn't close it" {
+  tab = open_tab("/?sheet=splash-1")
+  pencil(tab, 0, 0, 1, "0")
+  write(tab, 0, 8, 0, "f")
+  tab.press("h")
+  tab.click("Undo")
+  expect all_penciled(tab) == ["0-0-1 -"]
+  expect tab.is_visible("It comes from your pencil marks, with no sum.")
+}
+
 test "a hint that doesn't rely on pencil marks outlasts more of them, but not Start over" {
   tab = open_tab("/?sheet=splash-1")
   pencil(tab, 0, 8, 0, "89")

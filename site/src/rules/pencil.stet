@@ -3,7 +3,7 @@
 import ./bowling { Frame, FrameIndex, Game }
 import ./knowledge { Knowledge }
 import ./marks { Mark, allows, mark_of }
-import ./notes { Notes, in_order, narrowed, reads_as }
+import ./notes { Notes, all_marks, as_scored, can_hold, in_order, narrowed, reads_as }
 import ./options { Options }
 import ./sheet { Box, Sheet, boxes_in }
 
@@ -28,6 +28,29 @@ pub fn with_pencil(inked: Knowledge, notes: Notes) -> Knowledge {
   var known = copy inked
   for box in inked.sheet.boxes() { known.heed(box, notes.candidates(box, inked.sheet)) }
   known
+}
+
+// Whether some box now allows a roll that its pencil marks ruled out `before`.
+pub fn allows_more(now: Notes, before: Notes, reading: Sheet) -> Bool {
+  // If not, no way to bowl a frame has come back, so whatever followed from the marks still does.
+  claim every box: Box {
+    every frame: Frame {
+      if not result and reading.has(box) and fits_all(frame, box.bowler, box.frame, now, reading) {
+        fits_all(frame, box.bowler, box.frame, before, reading)
+      }
+    }
+  }
+
+  // It never does from penciling a blank box, or from taking out some of a box's marks.
+  claim if now.trims(before) { not result }
+
+  reading.boxes().any(box => {
+    (marks, had) = (now.candidates(box, reading), before.candidates(box, reading))
+    all_marks.any(typed => {
+      roll = as_scored(typed, box, reading)
+      can_hold(box, typed) and allows(marks, roll) and not allows(had, roll)
+    })
+  })
 }
 
 // The rolls that a box has in any of these options.

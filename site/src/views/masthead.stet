@@ -3,6 +3,7 @@ import browser
 import icons { Icon }
 import widgets/dialog
 import widgets/toasts
+import ../coach
 import ../play
 import ../rules/deal { Level, SheetId, SheetNumber }
 import ../rules/notes { Notes }
@@ -82,6 +83,7 @@ action ask_to_start_over() {
 
 pub fn start_over() {
   play.change(notes => notes = Notes {})
+  coach.forget()
   toasts.show("The sheet is soggy again. Undo brings your work back.")
 }
 
