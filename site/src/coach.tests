@@ -315,13 +315,35 @@ test "a penciled 7 leaves out a spare until the 3 before it is inked" {
   tab = open_tab("/")
   pencil(tab, 0, 7, 1, "279")
   tab.click("Hint")
-  expect hint_words(tab) == blame("Lou, frame 8, second roll")
+  expect hint_words(tab) == blame("Lou, frame 8, second roll") + [spare_advice]
   tab.click("Close the hint")
   write(tab, 0, 7, 0, "3")
   tab.click("Hint")
   expect tab.is_visible("Show me how")
   tab.click("Fill in")
   expect penciled(tab, 0, 7, 1) == "2/"
+}
+
+test "penciling both of a spare's numbers gets the advice on spares" {
+  tab = open_tab("/?sheet=splash-1")
+  pencil(tab, 0, 7, 0, "3")
+  pencil(tab, 0, 7, 1, "7")
+  tab.click("Hint")
+  expect hint_words(tab) == blame("Lou, frame 8, second roll") + [spare_advice]
+}
+
+// The second roll of Ned's frame 5 is 4.
+test "so does a penciled number that's just wrong, unless it can't be meant for a spare" {
+  (bowler, frame, ball, keys, name, is_advised) = each(
+    (1, 4, 1, "7", "Ned, frame 5, second roll", true),
+    (1, 4, 1, "7/", "Ned, frame 5, second roll", false),
+    (0, 0, 1, "1", "Lou, frame 1, second roll", false),
+    (0, 8, 0, "12", "Lou, frame 9, first roll", false),
+  )
+  tab = open_tab("/?sheet=splash-1")
+  pencil(tab, bowler, frame, ball, keys)
+  tab.click("Hint")
+  expect hint_words(tab) == if is_advised { blame(name) + [spare_advice] } else { blame(name) }
 }
 
 // Lou's frame 9 starts with 8.
