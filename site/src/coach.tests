@@ -6,6 +6,7 @@ import ./reading {
   selected, start_over, write,
 }
 import ./rules/deal { SheetId, deal }
+import ./rules/notes { all_marks, as_scored, can_hold }
 import ./views/explain { explain }
 import ./views/words { spoken }
 
@@ -344,6 +345,48 @@ test "so does a penciled number that's just wrong, unless it can't be meant for 
   pencil(tab, bowler, frame, ball, keys)
   tab.click("Hint")
   expect hint_words(tab) == if is_advised { blame(name) + [spare_advice] } else { blame(name) }
+}
+
+fn is_advised_on_spares(tab: BrowserTab) -> Bool {
+  tab.press("h")
+  is_advised = hint_words(tab).has(spare_advice)
+  tab.press("escape")
+  is_advised
+}
+
+test "any blamed pencil marks get the advice just if they have no spare, and one would in ink" {
+  set_time_limit(120s)
+  id = SheetId { level: :splash, number: each(1, 3, 4) }
+  puzzle = deal(id).puzzle
+  var rng = random.new(id.number), advised = 0
+  tab = open_tab("/?sheet={id.text()}")
+  for spot in puzzle.sheet.boxes() {
+    truth = puzzle.answer(spot)
+    if puzzle.sheet.mark(spot) is not none or truth == :unused { continue }
+    var marks = all_marks.filter(
+      mark => can_hold(spot, mark) and as_scored(mark, spot, puzzle.sheet) != truth
+    )
+
+    // A miss, a spare and a strike are the marks that matter most, so they come up more often.
+    rng.shuffle(edit marks)
+    if rng.chance(0.4) { marks.sort_by(mark => mark is :pins(1..=9)) }
+    marks.truncate(1 + rng.below(2))
+    keys = marks.map(mark => mark.symbol().replace("–", "-").lower_ascii())
+    var is_advised_in_ink = false
+    for key in keys {
+      write(tab, spot.bowler, spot.frame, spot.ball, key)
+      if is_advised_on_spares(tab) { is_advised_in_ink = true }
+      tab.press("ctrl+z")
+    }
+
+    pencil(tab, spot.bowler, spot.frame, spot.ball, keys.join(""))
+    is_due = is_advised_in_ink and not marks.has(:spare)
+    expect is_advised_on_spares(tab) == is_due
+    if is_due { advised += 1 }
+    tab.press("backspace")
+  }
+
+  expect advised > 0
 }
 
 // Lou's frame 9 starts with 8.
