@@ -120,6 +120,8 @@ dealt again.
 - **A hint checks them** after the ink. It blames the first box, in reading order, whose pencil
   marks leave out its true roll, and offers to rub them out. It doesn't say which roll is missing,
   and never blames a box in which no ball was rolled. It closes when that box's pencil marks change.
+  If they have no spare, and have a number that would get the advice on spares in ink, it adds that
+  advice, whatever the true roll is.
 - **Any other hint starts from them** and your ink together, and no step finds only what they
   already show. A step may still find how a frame's boxes go together, such as that they have 7 pins
   in all, which pencil marks can't show. If they and the frame's marks settle a box, there's no sum.

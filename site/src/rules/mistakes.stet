@@ -55,12 +55,14 @@ pub fn find_omission(puzzle: Puzzle, notes: Notes) -> Box? {
     .first_where(box => not allows(notes.candidates(box, reading), puzzle.answer(box)))
 }
 
-// Whether a number could be the pins of a spare, which it can't read as until the roll before it is
-// written. This goes by the marks alone, so it gives nothing away.
-pub fn might_be_spare(reading: Sheet, box: Box) -> Bool {
+// Whether a number in a box's ink or pencil marks could be meant for a spare, which it can't read as
+// until the roll before it is written. This goes by the marks alone, so it gives nothing away.
+pub fn might_be_spare(notes: Notes, reading: Sheet, box: Box) -> Bool {
   marks = reading.lines[box.bowler].cells[box.frame].marks
   if box.ball == 0 or marks[box.ball - 1] is not none { return false }
 
   // A third roll only makes a spare after a strike.
-  marks[box.ball] is some(:pins(1..=9)) and marks[0] is not some(:pins(_))
+  if marks[0] is some(:pins(_)) { return false }
+  written = if marks[box.ball] is some(ink) { [ink].list() } else { notes.candidates(box, reading) }
+  written.any(mark => mark is :pins(1..=9)) and not written.has(:spare)
 }

@@ -6,6 +6,7 @@ import ../rules/chains { Answer }
 import ../rules/hints { Deduction, Hint, Step }
 import ../rules/knowledge { Clue }
 import ../rules/mistakes { might_be_spare }
+import ../rules/sheet { Box }
 import ./explain { explain }
 import ./phrases { mark_words }
 import ./sum_line { SumLine }
@@ -27,15 +28,12 @@ pub view HintSlip(hint: Hint) {
         :mistake(box) => {
           <p class="lead">"Something went astray."</p>
           <p>"The ink in {box_name(box, play.dealt.names)} is wrong."</p>
-          if might_be_spare(play.reading, box) {
-            <p>
-              "A number there says that the ball left pins standing. If it cleared them, write a spare."
-            </p>
-          }
+          <SpareAdvice box={box}/>
         }
         :omission(box, _) => {
           <p class="lead">"A roll is missing."</p>
           <p>"The pencil marks in {box_name(box, play.dealt.names)} leave out the true one."</p>
+          <SpareAdvice box={box}/>
         }
         :deduction(deduction) => <Reasoning deduction={deduction}/>
       }
@@ -56,6 +54,12 @@ pub view HintSlip(hint: Hint) {
       </button>
     </footer>
   </section>
+}
+
+view SpareAdvice(box: Box) {
+  if might_be_spare(play.notes, play.reading, box) {
+    <p>"A number there says that the ball left pins standing. If it cleared them, write a spare."</p>
+  }
 }
 
 // The button goes once it's pressed, so it hands the focus on.

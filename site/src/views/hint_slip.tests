@@ -162,3 +162,13 @@ test "on a phone, a hint brings the pencil marks that it blames into sight" {
   expect tab.is_visible("Rub them out")
   expect_in_sight(tab, 360, 640)
 }
+
+test "on a phone, the advice on spares can be read with the pencil marks that it's about" {
+  tab = open_tab("/")
+  tab.resize(360, 640)
+  pencil(tab, 0, 7, 1, "7")
+  tab.click("Hint")
+  expect tab.has_text(css(".hint"), "write a spare")
+  expect_in_sight(tab, 360, 640)
+  expect_readable(tab)
+}
