@@ -168,6 +168,33 @@ fn messages(tab: BrowserTab) -> List<Text> {
   tab.texts(css(".toast")).map(words => words.replace(" ×", ""))
 }
 
+const work_key = "soggy-bowling/work"
+const unreadable = "Your saved work couldn't be read, so the sheets are starting blank."
+
+// Inks a miss in Lou's frame 1, and gives the text that's saved.
+fn save_a_miss(tab: BrowserTab) -> Text {
+  write(tab, 0, 0, 1, "0")
+  tab.stored(:local, work_key) else panic("nothing was saved")
+}
+
+test "saved work that can't be read gets a message, which stays until it's closed" {
+  tab = open_tab("/?sheet=splash-1")
+  expect messages(tab) == []
+  saved = save_a_miss(tab)
+  cut_short = saved[..saved.size - 3]
+  tab.store(:local, work_key, cut_short, is_heard: false)
+  tab.reload()
+  expect drawn_line(tab, 0).starts_with("7?") and messages(tab) == [unreadable]
+  wait(15s)
+  expect messages(tab) == [unreadable]
+  tab.click("Dismiss")
+  _ = save_a_miss(tab)
+  expect messages(tab) == []
+  tab.reload()
+  expect drawn_line(tab, 0).starts_with("7-") and messages(tab) == []
+  expect tab.stored(:local, "{work_key}.unread") == cut_short
+}
+
 test "a level's name with capitals opens its sheet, with its work" {
   tab = open_tab("/?sheet=spill-12")
   tab.press("1")
