@@ -195,6 +195,44 @@ test "saved work that can't be read gets a message, which stays until it's close
   expect tab.stored(:local, "{work_key}.unread") == cut_short
 }
 
+// The text as it is, cut short at each place, without each brace, and with values of a wrong kind.
+fn versions_of(saved: Str) -> List<Text> {
+  var versions = List.filled_by(saved.size + 1, size => "{saved[..size]}")
+  for at, byte in saved.bytes {
+    if byte is '{' | '}' { versions.push("{saved[..at]}{saved[at + 1..]}") }
+  }
+
+  versions + ["null", "[]", saved.replace(`"frame":0`, `"frame":10`), saved.replace("pins", "pans")]
+}
+
+test "whatever is cut from the saved work, either it's on the sheet or a message says it isn't" {
+  set_time_limit(120s)
+  is_found_on_opening = each(true, false)
+  tab = open_tab("/?sheet=splash-1")
+  saved = save_a_miss(tab)
+  for version in versions_of(saved) {
+    tab.store(:local, work_key, version, is_heard: not is_found_on_opening)
+    if is_found_on_opening { tab.reload() } else { wait(1s) }
+    is_on_sheet = tab.count(css(".ink")) == 1
+    expect is_on_sheet == (version == saved)
+    expect messages(tab) == if is_on_sheet { [] } else { [unreadable] }
+    if not is_on_sheet { tab.click("Dismiss") }
+    tab.store(:local, work_key, saved)
+  }
+}
+
+test "the message outlasts new work, other messages and other sheets, and comes just once" {
+  tab = open_tab("/?sheet=splash-1")
+  tab.store(:local, work_key, "[oops", is_heard: false)
+  tab.reload()
+  for label in ["Next sheet", "Previous sheet"] { tab.click(label) }
+  _ = save_a_miss(tab)
+  for _ in 0..4 { write(tab, 0, 0, 0, "1") }
+  tab.press("escape")
+  wait(1m)
+  expect messages(tab) == [unreadable]
+}
+
 test "a level's name with capitals opens its sheet, with its work" {
   tab = open_tab("/?sheet=spill-12")
   tab.press("1")
