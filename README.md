@@ -171,6 +171,10 @@ dealt again.
 - An address can have its level in any mix of capitals. One whose sheet can't be read opens the
   latest sheet, with a message that says so and names it. A reload doesn't repeat the message, and
   an address with no sheet, or an empty one, gets none.
+- If saved work can't be read, every sheet starts blank, and a message says so until you close it.
+  The old text stays in the browser, but the page can't recover it. A tab that had already read the
+  work keeps it, with no message, and saves it again at its next change. Damage that leaves the
+  text readable, such as to a sheet's or a field's name, isn't noticed.
 - Work is saved under a sheet's number, so a change to how sheets are dealt would put it on the
   wrong sheet. The pinned sheets are there to catch that.
 

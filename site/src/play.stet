@@ -1,6 +1,7 @@
 // The sheet that's on the table, and the player's work on it.
 import json { Json }
 import storage
+import widgets/toasts
 import extra/undo { History }
 import ./rules/audit { Audit }
 import ./rules/deal { SheetId, deal }
@@ -17,6 +18,15 @@ data Saved { sheets: Map<Text, Work> = Map() }
 Saved is Json
 
 live saved = storage.slot("soggy-bowling/work", Saved {})
+
+// A tab that has already read the work goes on with that, so it has nothing to report. Either way,
+// the slot keeps the old text under another key when it next saves.
+task report_unreadable_work {
+  run while @saved.is_unreadable and @saved.found is none
+
+  message = "Your saved work couldn't be read, so the sheets are starting blank."
+  toasts.show(message, kind: :warning, duration: 0s)
+}
 
 // This tab's changes to one sheet, and the notes that they led to.
 data Trail { history: History<Notes>, notes: Notes }

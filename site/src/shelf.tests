@@ -207,14 +207,17 @@ fn versions_of(saved: Str) -> List<Text> {
 
 test "whatever is cut from the saved work, either it's on the sheet or a message says it isn't" {
   set_time_limit(120s)
-  is_found_on_opening = each(true, false)
+  (is_found_on_opening, share) = (each(true, false), each(0..3))
   tab = open_tab("/?sheet=splash-1")
   saved = save_a_miss(tab)
-  for version in versions_of(saved) {
+  for i, version in versions_of(saved) {
+    if i % 3 != share { continue }
     tab.store(:local, work_key, version, is_heard: not is_found_on_opening)
     if is_found_on_opening { tab.reload() } else { wait(1s) }
+
+    // A page that's already open keeps the work that it has read.
     is_on_sheet = tab.count(css(".ink")) == 1
-    expect is_on_sheet == (version == saved)
+    expect is_on_sheet == (version == saved or not is_found_on_opening)
     expect messages(tab) == if is_on_sheet { [] } else { [unreadable] }
     if not is_on_sheet { tab.click("Dismiss") }
     tab.store(:local, work_key, saved)
