@@ -178,6 +178,13 @@ dealt again.
 - Work is saved under a sheet's number, so a change to how sheets are dealt would put it on the
   wrong sheet. The pinned sheets are there to catch that.
 
+## Limits
+
+- Undo goes back 1,000 steps on each sheet.
+- The letter keys, `F`, `H`, `P` and `X`, need a Latin keyboard layout. Their buttons work with any.
+- The browser has room for only some hundreds of heavily penciled sheets, and finished ones aren't
+  cleared. Once it's full, the page says that it couldn't save.
+
 ## The code
 
 It's all in site/src, but for the script in test/ that measures high-contrast themes.
