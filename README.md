@@ -18,10 +18,10 @@ in the browser.
 It's written in Stet, whose pages are experimental. It has only been tried in Chromium, and not
 with a screen reader. It needs Node 22.15 or later, and Chromium for a few tests.
 
-    stet run --watch    # serves it at http://127.0.0.1:8080
-    stet prove          # proves the claims
-    stet test --scripts # runs the tests
-    stet release        # writes the site to site/dist
+    stet run --watch       # serves it at http://127.0.0.1:8080
+    stet prove             # proves the claims
+    stet test --scripts    # runs the tests
+    stet release           # writes the site to site/dist
 
 ## The rules that it keeps
 
@@ -145,7 +145,8 @@ dealt again.
   would give it away.
 - Totals are erased too, but you only have to recover the rolls.
 - A hint's words for a frame allow just the ways to bowl it that are still possible, as in "either
-  has 3 pins in all, or starts with 3". So the next step can be checked from them.
+  has 3 pins in all, or starts with 3". So the next step can be checked from them. Only for a
+  penciled tenth frame may that take the pencil marks too.
 - In any window from 360 by 640 up, "Write it in" comes with all of its marks in sight, and each
   step opens at its beginning with the selected box in sight. Working that doesn't fit scrolls by
   itself, and says "More below" until you reach its end.

@@ -1,8 +1,8 @@
 // The sheet that's on the table, and the player's work on it.
 import json { Json }
 import storage
-import widgets/toasts
 import extra/undo { History }
+import widgets/toasts
 import ./rules/audit { Audit }
 import ./rules/deal { SheetId, deal }
 import ./rules/knowledge { Knowledge }

@@ -89,7 +89,7 @@ pub fn describe(frames: [Frame], others: [Frame], at: FrameIndex) -> List<Case> 
     return [together]
   }
 
-  // A bowler wouldn't say "starts with 9 or 10", so strikes are kept apart.
+  // Strikes are kept out of the other cases, as in "starts with 9, or is a strike".
   cases_for(frames.filter(frame => not frame.is_strike()), others, at)
     + cases_for(frames.filter(frame => frame.is_strike()), others, at)
 }
@@ -104,8 +104,7 @@ fn cases_for(frames: [Frame], others: [Frame], at: FrameIndex) -> List<Case> {
     .sorted_by(case => (case.frames.size == 1, case.frames[0].first, case.frames[0].second))
 }
 
-// Covers the frames with the widest cases that it can, as for "has 3 pins in all, or starts with
-// 3".
+// Covers the frames with the widest cases first, as for "has 3 pins in all, or starts with 3".
 fn overlapping_cases(frames: [Frame], others: [Frame], at: FrameIndex) -> List<Case> {
   choices = (grouped_by(:opening, frames, at) + [frames.list()])
     .flat_map(group => Aspect.all.flat_map(aspect => grouped_by(aspect, group, at)))

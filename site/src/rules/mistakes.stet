@@ -55,8 +55,8 @@ pub fn find_omission(puzzle: Puzzle, notes: Notes) -> Box? {
     .first_where(box => not allows(notes.candidates(box, reading), puzzle.answer(box)))
 }
 
-// Whether a number in a box's ink or pencil marks could be meant for a spare, which it can't read as
-// until the roll before it is written. This goes by the marks alone, so it gives nothing away.
+// Whether a number in a box's ink or pencil marks could be meant for a spare, which it can't read
+// as until the roll before it is written. This goes by the marks alone, so it gives nothing away.
 pub fn might_be_spare(notes: Notes, reading: Sheet, box: Box) -> Bool {
   marks = reading.lines[box.bowler].cells[box.frame].marks
   if box.ball == 0 or marks[box.ball - 1] is not none { return false }

@@ -58,7 +58,9 @@ pub view HintSlip(hint: Hint) {
 
 view SpareAdvice(box: Box) {
   if might_be_spare(play.notes, play.reading, box) {
-    <p>"A number there says that the ball left pins standing. If it cleared them, write a spare."</p>
+    <p>
+      "A number there says that the ball left pins standing. If it cleared them, write a spare."
+    </p>
   }
 }
 
