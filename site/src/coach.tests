@@ -116,6 +116,19 @@ test "a hint stays open for pencil marks, and goes with new ink, Escape or anoth
   expect hint_words(tab) == []
 }
 
+test "a hint that blames ink outlasts pencil marks elsewhere, but not one that rubs that ink out" {
+  tab = open_tab("/?sheet=splash-1")
+  write(tab, 0, 7, 0, "5")
+  tab.press("h")
+  blamed = hint_words(tab)
+  expect blamed == ["Something went astray.", "The ink in Lou, frame 8, first roll is wrong."]
+  pencil(tab, 1, 4, 0, "12")
+  expect hint_words(tab) == blamed
+  pencil(tab, 0, 7, 0, "3")
+  expect drawn_line(tab, 0).contains(" ??=114 ") and penciled(tab, 0, 7, 0) == "3"
+  expect not is_open(tab)
+}
+
 test "a longer hint can be stepped through both ways" {
   tab = open_tab("/?sheet=splash-3")
   for _ in 0..100 {

@@ -1,6 +1,6 @@
 import random
 import test_tabs { BrowserTab, becomes_true, css, open_tab }
-import ./reading { all_penciled, box, drawn_line, pencil, penciled, selected, write }
+import ./reading { all_penciled, box, drawn_line, ids, pencil, penciled, selected, write }
 import ./rules/bowling { Frame, FrameIndex, legal_frames }
 import ./rules/marks { box_count, mark_of, written }
 
@@ -56,6 +56,30 @@ test "pencil marks toggle, hide under ink and come back" {
   expect penciled(tab, 1, 2, 0) == ""
 }
 
+test "penciling in a box rubs out its ink and takes away its tick, as one Undo" {
+  tab = open_tab("/?sheet=splash-1")
+  write(tab, 0, 0, 1, "0")
+  expect ids(tab, ".right") == ["total-0-0"]
+  for key in ["p", "1"] { tab.press(key) }
+  expect drawn_line(tab, 0).starts_with("7?=7 ") and all_penciled(tab) == ["0-0-1 1"]
+  expect ids(tab, ".right") == [] and ids(tab, ".wrong") == []
+  tab.click("Undo")
+  expect drawn_line(tab, 0).starts_with("7-=7 ") and ids(tab, ".right") == ["total-0-0"]
+}
+
+test "Shift+X writes a strike, and Delete rubs it out but leaves a dry mark" {
+  tab = open_tab("/?sheet=splash-1")
+  blank = drawn_line(tab, 0)
+  write(tab, 0, 2, 0, "shift+x")
+  expect drawn_line(tab, 0).starts_with("7?=7 3? X=46 ")
+  expect tab.attribute(box(0, 2, 1), "aria-label") == "Lou, frame 3, second roll: not rolled"
+  tab.press("delete")
+  expect drawn_line(tab, 0) == blank
+  write(tab, 0, 0, 0, "delete")
+  expect drawn_line(tab, 0) == blank and tab.is_disabled("Rub out")
+  expect tab.is_visible("That box stayed dry, so it's already right.")
+}
+
 test "writing the same mark twice is one step to undo" {
   tab = open_tab("/")
   tab.press("2")
@@ -80,6 +104,14 @@ test "a box on the fourth line isn't kept for a sheet of two" {
   tab.click(box(3, 4, 1))
   tab.visit("/?sheet=splash-1")
   expect selected(tab) == "box-0-0-1" and tab.count(css(".name")) == 2
+}
+
+test "the next sheet starts in its first erased box, with the pencil still in hand" {
+  tab = open_tab("/?sheet=splash-1")
+  write(tab, 1, 4, 0, "p")
+  tab.click("Next sheet")
+  expect tab.attribute("Pencil", "aria-pressed") == "true" and selected(tab) == "box-0-0-0"
+  expect tab.attribute(box(0, 0, 0), "aria-label") == "Pip, frame 1, first roll: erased"
 }
 
 test "a spare is still a spare if its second roll was written first" {

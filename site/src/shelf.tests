@@ -42,6 +42,14 @@ test "each level, and the bare address, go back to where they were left" {
   expect tab.address() == "/?sheet=spill-7"
 }
 
+test "the last sheet has a link to the one before it, and none to a next" {
+  tab = open_tab("/?sheet=flood-999999")
+  expect not tab.is_visible("Next sheet")
+  tab.click("Previous sheet")
+  expect tab.texts(css(".league")) == ["STARLITE LANES ✦ FLOOD No. 999998"]
+  expect tab.is_visible("Next sheet")
+}
+
 test "two tabs share their work, and neither's Undo wipes out the other's" {
   one = open_tab("/")
   other = open_tab("/")
@@ -137,6 +145,20 @@ test "Undo and Redo go through all of a sheet's work, whatever is done to other 
   }
 }
 
+test "Undo goes back 1,000 steps, and no further" {
+  set_time_limit(180s)
+  tab = open_tab("/?sheet=splash-1")
+  write(tab, 0, 0, 1, "2")
+  for _ in 0..500 {
+    for key in ["0", "1"] { tab.press(key) }
+  }
+
+  for _ in 0..999 { tab.press("ctrl+z") }
+  expect drawn_line(tab, 0).starts_with("7-=7 ") and not tab.is_disabled("Undo")
+  tab.press("ctrl+z")
+  expect drawn_line(tab, 0).starts_with("72=7 ") and tab.is_disabled("Undo")
+}
+
 // Works on the next sheet, in one tab or the other, and comes back.
 fn wander(tab: BrowserTab, other: BrowserTab, edit rng: Rng) {
   if rng.chance(0.5) {
@@ -222,6 +244,19 @@ test "whatever is cut from the saved work, either it's on the sheet or a message
     if not is_on_sheet { tab.click("Dismiss") }
     tab.store(:local, work_key, saved)
   }
+}
+
+test "an open page saves its work again over damaged text, with no message" {
+  tab = open_tab("/?sheet=splash-1")
+  write(tab, 0, 0, 1, "0")
+  tab.store(:local, work_key, "[oops")
+  wait(1s)
+  expect messages(tab) == []
+  write(tab, 1, 0, 1, "/")
+  expect messages(tab) == []
+  tab.reload()
+  expect drawn_line(tab, 0).starts_with("7-=7 ") and drawn_line(tab, 1).starts_with("6/=20 ")
+  expect messages(tab) == []
 }
 
 test "the message outlasts new work, other messages and other sheets, and comes just once" {

@@ -1,7 +1,7 @@
 import test_tabs { BrowserTab, css, open_tab }
 import ../reading { drawn_line, ids, open_with, write }
 import ../rules/deal { deal }
-import ../rules/samples { solved_notes }
+import ../rules/samples { all_but, solved_notes }
 
 with test_tabs
 
@@ -40,6 +40,30 @@ test "a full sheet with one wrong mark isn't finished, and says where to look" {
   for key in ["h", "h", "7"] { tab.press(key) }
   tab.reload()
   expect tab.texts(css("#summary")) == ["Bowl Weevils scored 299. You took 1 hint."]
+}
+
+test "a finished sheet has no hint, and Undo and Redo take the finish away and bring it back" {
+  id = SheetId { level: :splash, number: 1 }
+  tab = open_with(id, all_but(deal(id).puzzle, 1, 9))
+  no_hints: List<Text> = ["Bowl Weevils scored 299. You didn't take a single hint."]
+  expect tab.texts(css("#progress")) == ["1 frame to go."]
+  for ball, key in ["9", "/", "7"] { write(tab, 1, 9, ball, key) }
+  expect tab.is_visible("RECOVERED")
+  tab.press("h")
+  expect tab.count(css(".hint")) == 0 and tab.texts(css("#summary")) == no_hints
+  tab.click("Undo")
+  expect tab.count(css(".finish")) == 0 and not tab.is_visible("RECOVERED")
+  expect drawn_line(tab, 1).ends_with(" 9/?") and tab.texts(css("#progress")) == ["1 frame to go."]
+  tab.click("Redo")
+  expect tab.texts(css("#summary")) == no_hints and drawn_line(tab, 1).ends_with(" 9/7=149")
+}
+
+test "bowlers who tie keep the sheet's order in the results" {
+  id = SheetId { level: :spill, number: 24 }
+  tab = open_with(id, solved_notes(deal(id).puzzle))
+  expect tab.texts(css(".name")) == ["Walt", "Zeke", "Tess"]
+  expect tab.texts(css(".finish li")).map(row => "{row.cut(' ').0}") == ["Walt", "Tess", "Zeke"]
+  expect tab.texts(css(".finish li b")) == ["158", "158", "133"]
 }
 
 test "a hint that's opened three times is one hint" {
