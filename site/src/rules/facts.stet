@@ -1,4 +1,5 @@
 // Boils a frame's options down to a few facts that can be put in words, and that lose nothing.
+// views/phrases.stet chooses the words.
 import ./bowling { Frame, FrameIndex, last_frame }
 import ./options { legal_at }
 
@@ -63,9 +64,6 @@ fn shared_facts(frames: [Frame], at: FrameIndex) -> List<Fact> {
   facts
 }
 
-// A reader can hold one choice of values in mind, but not several that depend on each other.
-pub fn is_easy_to_read(facts: [Fact]) -> Bool { facts.count(fact => fact.values.size > 1) <= 1 }
-
 fn grouped_by(aspect: Aspect, frames: [Frame], at: FrameIndex) -> List<List<Frame>> {
   values_of(frames, at, aspect)
     .map(value => frames.filter(frame => measure(frame, at, aspect) == value))
@@ -78,38 +76,51 @@ fn Case.of(frames: [Frame], at: FrameIndex) -> Case {
   Case { frames: frames.list(), facts: shared_facts(frames, at) }
 }
 
-fn Case.rules_out(self, others: [Frame], at: FrameIndex) -> Bool {
-  not others.any(frame => fits(frame, @facts, at))
+// How easily a case's facts read. A reader can hold one choice of values in mind, but not several
+// that depend on each other.
+pub type Clarity =
+  | one_fact  // "starts with 8 or 9"
+  | plain     // "is open and starts with 8 or 9"
+  | tangled   // "has 8 to 11 pins in all and starts with 8 or 9"
+
+pub fn Case.clarity(self) -> Clarity {
+  if @facts.size == 1 { return :one_fact }
+  if @facts.count(fact => fact.values.size > 1) <= 1 { :plain } else { :tangled }
 }
 
-// Sorts the frames into cases, none of whose facts fit any of the `others`.
-pub fn describe(frames: [Frame], others: [Frame], at: FrameIndex) -> List<Case> {
+fn Case.excludes(self, ruled_out: [Frame], at: FrameIndex) -> Bool {
+  not ruled_out.any(frame => fits(frame, @facts, at))
+}
+
+// Sorts the frames into cases, none of whose facts fit a frame that's `ruled_out`. They stay in one
+// case if its facts fit no other legal frame, and aren't tangled.
+pub fn sort_into_cases(frames: [Frame], ruled_out: [Frame], at: FrameIndex) -> List<Case> {
   together = Case.of(frames, at)
-  if fitting(together.facts, at) == frames.size and is_easy_to_read(together.facts) {
+  if fitting(together.facts, at) == frames.size and together.clarity() != :tangled {
     return [together]
   }
 
   // Strikes are kept out of the other cases, as in "starts with 9, or is a strike".
-  cases_for(frames.filter(frame => not frame.is_strike()), others, at)
-    + cases_for(frames.filter(frame => frame.is_strike()), others, at)
+  cases_for(frames.filter(frame => not frame.is_strike()), ruled_out, at)
+    + cases_for(frames.filter(frame => frame.is_strike()), ruled_out, at)
 }
 
 // Each opening gets a case if that says enough, as for "a strike, or a spare that starts with 7".
-fn cases_for(frames: [Frame], others: [Frame], at: FrameIndex) -> List<Case> {
+fn cases_for(frames: [Frame], ruled_out: [Frame], at: FrameIndex) -> List<Case> {
   by_opening = grouped_by(:opening, frames, at).map(group => Case.of(group, at))
-  if by_opening.all(case => case.rules_out(others, at)) { return by_opening }
+  if by_opening.all(case => case.excludes(ruled_out, at)) { return by_opening }
 
   // Lone frames go last, as exceptions.
-  overlapping_cases(frames, others, at)
+  overlapping_cases(frames, ruled_out, at)
     .sorted_by(case => (case.frames.size == 1, case.frames[0].first, case.frames[0].second))
 }
 
 // Covers the frames with the widest cases first, as for "has 3 pins in all, or starts with 3".
-fn overlapping_cases(frames: [Frame], others: [Frame], at: FrameIndex) -> List<Case> {
+fn overlapping_cases(frames: [Frame], ruled_out: [Frame], at: FrameIndex) -> List<Case> {
   choices = (grouped_by(:opening, frames, at) + [frames.list()])
     .flat_map(group => Aspect.all.flat_map(aspect => grouped_by(aspect, group, at)))
     .map(group => Case.of(group, at))
-    .filter(case => case.rules_out(others, at))
+    .filter(case => case.excludes(ruled_out, at))
   var cases = List<Case>(), left = frames.list()
   while not left.is_empty() {
     widest = choices
@@ -121,17 +132,17 @@ fn overlapping_cases(frames: [Frame], others: [Frame], at: FrameIndex) -> List<C
     new_part = Case.of(left.filter(frame => widest.frames.has(frame)), at)
     plainest = if widest.facts.size < new_part.facts.size { widest } else { new_part }
     left.retain(frame => not widest.frames.has(frame))
-    add_case(edit cases, plainest, others, at)
+    add_case(edit cases, plainest, ruled_out, at)
   }
 
   cases
 }
 
 // Joins it to an earlier case if one fact does for both, as for "starts with 8 or 9".
-fn add_case(edit cases: List<Case>, take case: Case, others: [Frame], at: FrameIndex) {
+fn add_case(edit cases: List<Case>, take case: Case, ruled_out: [Frame], at: FrameIndex) {
   for edit earlier in cases {
     both = Case.of(Set.of(earlier.frames + copy case.frames).keys(), at)
-    if both.facts.size == 1 and both.rules_out(others, at) {
+    if both.facts.size == 1 and both.excludes(ruled_out, at) {
       earlier = both
       return
     }

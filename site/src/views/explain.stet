@@ -33,8 +33,10 @@ pub fn explain(step: Step, names: [Text]) -> Explanation {
 // frame's pencil marks rule out, so there the words and the marks say it together.
 fn sentence(step: Step, known: Knowledge, place: Place, name: Str) -> Text {
   (bowler, at) = (place.bowler, place.frame)
-  among = if at == last_frame { step.start.lines[bowler].frames[at] } else { legal_at(at) }
-  "{name}'s frame {at + 1} {what_is_known(known.lines[bowler].frames[at], among, at)}."
+  left = known.lines[bowler].frames[at]
+  at_first = if at == last_frame { step.start.lines[bowler].frames[at] } else { legal_at(at) }
+  ruled_out = at_first.filter(frame => not left.has(frame))
+  "{name}'s frame {at + 1} {what_is_known(left, ruled_out, at)}."
 }
 
 fn conclusions(step: Step, name: Str) -> List<Text> {

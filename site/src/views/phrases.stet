@@ -1,6 +1,7 @@
-// Puts what's known of a frame into words.
+// Puts what's known of a frame into words. `what_is_known` takes the cases that rules/facts.stet
+// finds, and the two tables above it choose the wording.
 import ../rules/bowling { Frame, FrameIndex }
-import ../rules/facts { Case, Fact, Opening, describe, is_easy_to_read }
+import ../rules/facts { Case, Clarity, Fact, Opening, sort_into_cases }
 import ../rules/marks { Mark, box_count, mark_of }
 import ./words { spoken }
 
@@ -62,31 +63,55 @@ fn frame_words(frame: Frame, at: FrameIndex) -> Text {
     .join(" then ")
 }
 
-const most_spelled_out = 5
-const most_spelled_out_in_a_case = 3
+// Ways to bowl a frame are either `spelled_out`, as in "is 7 then 2, or 8 then 1", or given
+// `by_facts`, as in "is open and starts with 6". Both are exact, so this only decides how it reads.
+type Wording = spelled_out | by_facts
 
-// A bowler would say "is 7 then 2", and not "has 9 pins in all and starts with 7".
-fn clauses_for(case: Case, at: FrameIndex) -> List<Text> {
-  is_roundabout = if case.frames.size == 1 {
-    case.facts.size > 1 and not case.facts.any(fact => fact.aspect == :opening)
-  } else {
-    case.frames.size <= most_spelled_out_in_a_case and not is_easy_to_read(case.facts)
-  }
+// The wording for all the `ways` that a frame has left. The first row that matches wins.
+table frame_wording(ways: Int, clarity: Clarity) -> Wording {
+  // A frame that's settled is called as a bowler would call it.
+  1     | _         => :spelled_out
+  // No list is shorter than one fact.
+  _     | :one_fact => :by_facts
+  // Two or three ways are about as short as several facts, and need no working out.
+  2..=3 | _         => :spelled_out
+  // Four or five make a long list, but one that's easier to follow than tangled facts.
+  4..=5 | :tangled  => :spelled_out
+  // Any more are too many to list.
+  _     | _         => :by_facts
+}
 
-  if not is_roundabout { return [listed(case.facts.map(fact_words), "and")] }
-  case.frames.map(frame => "is {frame_words(frame, at)}")
+// Where a frame goes by its facts, this is the wording for each of its cases. They share one
+// sentence, so a case is spelled out less readily than a whole frame.
+table case_wording(ways: Int, clarity: Clarity, names_opening: Bool) -> Wording {
+  // A bowler would say "is 7 then 2", and not "has 9 pins in all and starts with 7". But "is a
+  // spare and starts with 2" needs no working out.
+  1     | :plain   | false => :spelled_out
+  // A short list is easier to follow than tangled facts.
+  2..=3 | :tangled | _     => :spelled_out
+  _     | _        | _     => :by_facts
 }
 
 // Finishes a sentence about a frame that has these options, as in "is open and has 8 pins in all".
-// The words fit no other frame `among` those given.
-pub fn what_is_known(frames: [Frame], among: [Frame], at: FrameIndex) -> Text {
-  cases = describe(frames, among.filter(frame => not frames.has(frame)), at)
-  is_plain =
-    cases is [case] and is_easy_to_read(case.facts) and (case.facts.size == 1 or frames.size > 3)
-  if frames.size == 1 or (frames.size <= most_spelled_out and not is_plain) {
-    return "is {frames.map(frame => frame_words(frame, at)).join(", or ")}"
-  }
+// The words fit no frame that's `ruled_out`.
+pub fn what_is_known(frames: [Frame], ruled_out: [Frame], at: FrameIndex) -> Text {
+  cases = sort_into_cases(frames, ruled_out, at)
 
-  clauses = cases.flat_map(case => clauses_for(case, at))
-  if clauses.size > 1 { "either {clauses.join(", or ")}" } else { clauses.join("") }
+  // Several cases are as hard to hold in mind as one that's tangled.
+  clarity: Clarity = if cases is [only] { only.clarity() } else { :tangled }
+  match frame_wording(frames.size, clarity) {
+    :spelled_out => "is {frames.map(frame => frame_words(frame, at)).join(", or ")}"
+    :by_facts => {
+      clauses = cases.flat_map(case => clauses_for(case, at))
+      if clauses.size > 1 { "either {clauses.join(", or ")}" } else { clauses.join("") }
+    }
+  }
+}
+
+fn clauses_for(case: Case, at: FrameIndex) -> List<Text> {
+  names_opening = case.facts.any(fact => fact.aspect == :opening)
+  match case_wording(case.frames.size, case.clarity(), names_opening) {
+    :spelled_out => case.frames.map(frame => "is {frame_words(frame, at)}")
+    :by_facts => [listed(case.facts.map(fact_words), "and")]
+  }
 }

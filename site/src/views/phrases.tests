@@ -1,8 +1,13 @@
 import ../rules/bowling { legal_frames }
 import ./skeptic { is_true_of, rolls_of }
 
+// What's said of a frame when these are all the ways to bowl it that are left.
+fn phrase_for(frames: [Frame], at: FrameIndex) -> Text {
+  what_is_known(frames, legal_frames(at).filter(frame => not frames.has(frame)), at)
+}
+
 fn known(at: FrameIndex, is_possible: fn(Frame) -> Bool) -> Text {
-  what_is_known(legal_frames(at).filter(is_possible), legal_frames(at), at)
+  phrase_for(legal_frames(at).filter(is_possible), at)
 }
 
 expect numbers([0, 1, 2, 5, 7, 8]) == "0 to 2, 5, 7 or 8"
@@ -36,6 +41,19 @@ test "a few options with little in common are listed" {
   ) == "is 8 then a miss, or 9 then a miss, or a strike"
 }
 
+test "two facts give way to a list of three options, but not of four" {
+  expect known(0, frame => frame.is_open() and frame.first == 7)
+    == "is 7 then a miss, or 7 then 1, or 7 then 2"
+  expect known(0, frame => frame.is_open() and frame.first == 6) == "is open and starts with 6"
+}
+
+test "several cases give way to a list of five options, but not of six" {
+  expect known(0, frame => frame.pins() == 3 or frame.is_strike())
+    == "is a miss then 3, or 1 then 2, or 2 then 1, or 3 then a miss, or a strike"
+  expect known(0, frame => frame.pins() == 4 or frame.is_strike())
+    == "either has 4 pins in all, or is a strike"
+}
+
 test "many options with little in common are sorted by how they open" {
   expect known(0, frame => frame.pins() == 7 or (frame.is_spare() and frame.first == 2))
     == "either has 7 pins in all, or is a spare and starts with 2"
@@ -62,7 +80,7 @@ fn wrong_phrase(frames: [Frame], at: FrameIndex) -> Text? {
   // A hint doesn't mention a frame of which nothing is known.
   if frames.size == legal_frames(at).size { return none }
 
-  phrase = what_is_known(frames, legal_frames(at), at)
+  phrase = phrase_for(frames, at)
   is_exact =
     legal_frames(at).all(frame => is_true_of(phrase, rolls_of(frame, at + 1)) == frames.has(frame))
   if is_exact { none } else { phrase }
