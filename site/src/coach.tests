@@ -227,7 +227,7 @@ test "the page shows all of each step of a long hint, and writes all of its mark
     id,
     next => next.steps.size >= 3
       and next.answers.size >= 3
-      and next.steps.any(one => explain(one, names).premises.size >= 2),
+      and next.steps.any(one => explain(one, next.start(), names).premises.size >= 2),
   )
   tab = open_with(id, notes)
   tab.click(box(0, 0, 0))
@@ -235,7 +235,7 @@ test "the page shows all of each step of a long hint, and writes all of its mark
   expect hint_words(tab)[1].starts_with("It takes {deduction.steps.size} steps.")
   for one in deduction.steps {
     tab.press("h")
-    working = explain(one, names)
+    working = explain(one, deduction.start(), names)
     paragraphs: List<Text> = [
       working.evidence,
       working.premises.join(" "),

@@ -12,15 +12,9 @@ import ./pencil { leaves_room_for, pencil_narrowed, with_pencil }
 import ./puzzle { Puzzle }
 import ./sheet { Box, Sheet }
 
-// One sum, with what was known at the hint's `start` and on each side of the sum. `findings` are
-// the frames that it narrows and that the rest of the hint relies on.
-pub data Step {
-  clue: Clue,
-  start: Knowledge,
-  before: Knowledge,
-  after: Knowledge,
-  findings: List<Place>,
-}
+// One sum, with what was known on each side of it. `findings` are the frames that it narrows and
+// that the rest of the hint relies on.
+pub data Step { clue: Clue, before: Knowledge, after: Knowledge, findings: List<Place> }
 
 // `subject` is the box that the hint sets out to fill. It's one of the `answers`.
 pub data Deduction {
@@ -28,6 +22,13 @@ pub data Deduction {
   steps: List<Step>,
   answers: List<Answer>,
   relies_on_pencil: Bool,
+}
+
+// What was known before the first sum. That includes the pencil marks only if it relies on them.
+pub fn Deduction.start(self) -> read Knowledge {
+  require not @steps.is_empty()
+
+  @steps[0].before
 }
 
 // An `omission` has the pencil marks that leave out their box's true roll.
@@ -66,7 +67,7 @@ pub fn Deduction.pencil_in(self, edit notes: Notes, last: Size) {
   }
 
   for place in @steps[..=last].flat_map(step => step.findings) {
-    pencil_narrowed(edit notes, place.bowler, place.frame, @steps[0].before, @steps[last].after)
+    pencil_narrowed(edit notes, place.bowler, place.frame, @start(), @steps[last].after)
   }
 }
 
@@ -170,7 +171,7 @@ fn steps_of(chain: Chain, start: Knowledge, settled: [Place], most_ways: Int) ->
     after = after_learning(known, [clue], most_ways)
     findings = narrowed_places(known, after)
       .filter(place => settled.has(place) or chain.clues[i + 1..].any(later => reads(later, place)))
-    steps.push(Step { clue, start: copy start, before: known, after, findings })
+    steps.push(Step { clue, before: known, after, findings })
     known = after
   }
 

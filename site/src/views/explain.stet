@@ -22,46 +22,59 @@ pub data Explanation {
   conclusions: List<Text>,
 }
 
-pub fn explain(step: Step, names: [Text]) -> Explanation {
+// `start` is what was known before the hint's first step.
+pub fn explain(step: Step, start: Knowledge, names: [Text]) -> Explanation {
   match step.clue {
-    :totals(bowler, span) => explain_totals(step, bowler, span, names[bowler])
-    :count(bowler, frame) => explain_count(step, bowler, frame, names)
+    :totals(bowler, span) => explain_totals(step, start, bowler, span, names[bowler])
+    :count(bowler, frame) => explain_count(step, start, bowler, frame, names)
   }
 }
 
 // Says just what's known of a frame. It would take too many words to repeat all that a tenth
 // frame's pencil marks rule out, so there the words and the marks say it together.
-fn sentence(step: Step, known: Knowledge, place: Place, name: Str) -> Text {
+fn sentence(start: Knowledge, known: Knowledge, place: Place, name: Str) -> Text {
   (bowler, at) = (place.bowler, place.frame)
   left = known.lines[bowler].frames[at]
-  at_first = if at == last_frame { step.start.lines[bowler].frames[at] } else { legal_at(at) }
+  at_first = if at == last_frame { start.lines[bowler].frames[at] } else { legal_at(at) }
   ruled_out = at_first.filter(frame => not left.has(frame))
   "{name}'s frame {at + 1} {what_is_known(left, ruled_out, at)}."
 }
 
-fn conclusions(step: Step, name: Str) -> List<Text> {
-  step.findings.map(place => sentence(step, step.after, place, name))
+fn conclusions(step: Step, start: Knowledge, name: Str) -> List<Text> {
+  step.findings.map(place => sentence(start, step.after, place, name))
 }
 
 // What was known of these frames before the step, leaving out those of which nothing was.
-fn premises(step: Step, bowler: Size, frames: [FrameIndex], name: Str) -> List<Text> {
+fn premises(
+  step: Step,
+  start: Knowledge,
+  bowler: Size,
+  frames: [FrameIndex],
+  name: Str,
+) -> List<Text> {
   frames
     .filter(at => step.before.lines[bowler].frames[at].size < legal_at(at).size)
-    .map(at => sentence(step, step.before, Place { bowler, frame: at }, name))
+    .map(at => sentence(start, step.before, Place { bowler, frame: at }, name))
 }
 
-fn explain_totals(step: Step, bowler: Size, span: Span, name: Str) -> Explanation {
+fn explain_totals(
+  step: Step,
+  start: Knowledge,
+  bowler: Size,
+  span: Span,
+  name: Str,
+) -> Explanation {
   line = step.before.sheet.lines[bowler]
   points = span.points(line) else panic("a span runs between totals that survived")
   ways = ways_to_score(points, span, step.before.lines[bowler]) else panic("the step used them")
   Explanation {
     evidence: "{name}'s {frames_name(span, "frame")} scored {difference(span, line)}.",
-    premises: premises(step, bowler, frames_relied_on(step, bowler, span, points), name),
+    premises: premises(step, start, bowler, frames_relied_on(step, bowler, span, points), name),
     reasoning: "There {if ways.size == 1 { "is just one way" } else { "are just {ways.size} ways" }} to make {points}:",
     sums: ways.map(terms_of),
     total: points,
     rules: rules_behind(ways),
-    conclusions: conclusions(step, name),
+    conclusions: conclusions(step, start, name),
   }
 }
 
@@ -115,7 +128,13 @@ fn range_words(range: Range) -> Text {
   if range.exact() is some(number) { "{number}" } else { "{range.low} to {range.high}" }
 }
 
-fn explain_count(step: Step, bowler: Size, at: FrameIndex, names: [Text]) -> Explanation {
+fn explain_count(
+  step: Step,
+  start: Knowledge,
+  bowler: Size,
+  at: FrameIndex,
+  names: [Text],
+) -> Explanation {
   count = step.before.sheet.counts[at]
   terms = List.filled_by(names.size, mate => Term {
     label: names[mate],
@@ -125,11 +144,11 @@ fn explain_count(step: Step, bowler: Size, at: FrameIndex, names: [Text]) -> Exp
 
   Explanation {
     evidence: "The machine counted {count.with_noun("pin", "pins")} in frame {at + 1}.",
-    premises: premises(step, bowler, [at], names[bowler]),
+    premises: premises(step, start, bowler, [at], names[bowler]),
     reasoning: "{names[bowler]} knocked down {share(step, bowler, at, count)}:",
     sums: [terms],
     total: count,
-    conclusions: conclusions(step, names[bowler]),
+    conclusions: conclusions(step, start, names[bowler]),
   }
 }
 

@@ -22,13 +22,13 @@ fn text_of(explanation: Explanation) -> Text {
   parts.join(" ")
 }
 
-// Every step of every hint that it takes to solve a sheet, from these notes on.
-fn steps_to_solve(dealt: Deal, take notes: Notes, near: Box) -> List<Step> {
-  var all = List<Step>()
+// Every hint that it takes to solve a sheet, from these notes on.
+fn hints_to_solve(dealt: Deal, take notes: Notes, near: Box) -> List<Deduction> {
+  var all = List<Deduction>()
   while find_hint(dealt.puzzle, notes, near, dealt.id.level.most_ways)
       is some(:deduction(deduction)) {
-    all.extend(deduction.steps)
     for answer in deduction.answers { notes.write(answer.box, answer.mark) }
+    all.push(deduction)
   }
 
   all
@@ -38,16 +38,17 @@ const corner = Box { bowler: 0, frame: 0, ball: 0 }
 
 fn explanations(level: Level, number: Int) -> List<Explanation> {
   dealt = deal(SheetId { level, number })
-  steps_to_solve(dealt, Notes {}, corner).map(step => explain(step, dealt.names))
+  hints_to_solve(dealt, Notes {}, corner)
+    .flat_map(hint => hint.steps.map(step => explain(step, hint.start(), dealt.names)))
 }
 
 // Explains one clue on a sheet where the machine counted `count` pins in every frame.
 fn explained(lines: [Str], count: Int, clue: Clue) -> Text {
   before = Knowledge(Sheet { lines: lines.map(text => line(text)), counts: List.filled(10, count) })
   after = after_learning(before, [clue], 4)
-  step = Step { clue, start: before, before, after, findings: narrowed_places(before, after) }
+  step = Step { clue, before, after, findings: narrowed_places(before, after) }
   names: List<Text> = ["Ada", "Bud", "Cleo"]
-  text_of(explain(step, names[..lines.size]))
+  text_of(explain(step, before, names[..lines.size]))
 }
 
 test "a spare's bonus tells the next roll, and a frame that doesn't matter isn't mentioned" {
@@ -131,8 +132,8 @@ fn expect_enough_premises(explanation: Explanation, step: Step, dealt: Deal, rel
   expect ways_to_score(explanation.total, span, told)?.size == explanation.sums.size
 }
 
-fn expect_true_step(step: Step, dealt: Deal, relied_on: Notes?) {
-  explanation = explain(step, dealt.names)
+fn expect_true_step(step: Step, start: Knowledge, dealt: Deal, relied_on: Notes?) {
+  explanation = explain(step, start, dealt.names)
   expect_true(explanation, dealt)
   expect_known(explanation.premises, step.before, dealt)
   expect_known(explanation.conclusions, step.after, dealt)
@@ -140,9 +141,11 @@ fn expect_true_step(step: Step, dealt: Deal, relied_on: Notes?) {
 }
 
 fn expect_true_hints(dealt: Deal, notes: Notes, near: Box) {
-  steps = steps_to_solve(dealt, notes, near)
-  expect not steps.is_empty()
-  for step in steps { expect_true_step(step, dealt, none) }
+  hints = hints_to_solve(dealt, notes, near)
+  expect hints.any(hint => not hint.steps.is_empty())
+  for hint in hints {
+    for step in hint.steps { expect_true_step(step, hint.start(), dealt, none) }
+  }
 }
 
 // Flood's sheets 61 and 190 once spoke of a third roll in an open frame.
@@ -185,8 +188,8 @@ fn expect_true_hints_from_pencil(id: SheetId, seed: Int) {
   pencil_rightly(edit notes, dealt.puzzle, edit rng)
   while find_hint(dealt.puzzle, notes, corner, id.level.most_ways) is some(:deduction(next)) {
     for step in next.steps {
-      expect_true_step(step, dealt, if next.relies_on_pencil { notes } else { none })
-      expect_news(explain(step, dealt.names), notes, dealt)
+      expect_true_step(step, next.start(), dealt, if next.relies_on_pencil { notes } else { none })
+      expect_news(explain(step, next.start(), dealt.names), notes, dealt)
     }
 
     // A hint that doesn't own up to the pencil has to follow from the ink alone.
@@ -255,7 +258,7 @@ fn expect_to_follow(hint: Deduction, notes: Notes, dealt: Deal) {
   pencil = if hint.relies_on_pencil { copy notes } else { Notes {} }
   var left = read_off(pencil, reading)
   for i, step in hint.steps {
-    working = explain(step, dealt.names)
+    working = explain(step, hint.start(), dealt.names)
     expect_exact(working.premises, left, pencil, reading, dealt)
     expect_enough_premises(working, step, dealt, if hint.relies_on_pencil { notes } else { none })
     follow_sums(working, edit left, dealt)

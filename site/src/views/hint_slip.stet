@@ -81,7 +81,7 @@ view Reasoning(deduction: Deduction) {
   if coach.stage == 0 {
     <Nudge deduction={deduction}/>
   } else if coach.step is some(step) {
-    <StepWorking step={step} relies_on_pencil={deduction.relies_on_pencil}/>
+    <StepWorking step={step} deduction={deduction}/>
   } else if deduction.relies_on_pencil {
     <p>
       "This comes from your pencil marks. With the marks that the frame has, they leave nothing else."
@@ -128,11 +128,11 @@ fn clue_name(clue: Clue, names: [Text]) -> Text {
   }
 }
 
-view StepWorking(step: Step, relies_on_pencil: Bool) {
-  live working = explain(step, play.dealt.names)
+view StepWorking(step: Step, deduction: Deduction) {
+  live working = explain(step, deduction.start(), play.dealt.names)
 
   <p class="lead">{@working.evidence}</p>
-  if relies_on_pencil { <PencilNotice/> }
+  if deduction.relies_on_pencil { <PencilNotice/> }
   if not @working.premises.is_empty() { <p class="premises">{@working.premises.join(" ")}</p> }
   <p>{@working.reasoning}</p>
   for i, terms in @working.sums key i { <SumLine terms={terms} total={@working.total}/> }
