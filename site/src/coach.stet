@@ -72,9 +72,7 @@ pub fn go_on() {
   if @stage < @last_stage { return turn_to(@stage + 1) }
   match open {
     :mistake(box) | :omission(box, _) => play.change(notes => notes.rub_out(box))
-    :deduction(deduction) => play.change(notes => {
-      for answer in deduction.answers { notes.write(answer.box, answer.mark) }
-    })
+    :deduction(deduction) => play.change(notes => deduction.write_in(edit notes))
   }
 
   close()

@@ -2,11 +2,13 @@ import json { Json }
 import random { Rng }
 import test_tabs { BrowserTab, css, open_tab, role, wait }
 import ./reading {
-  all_penciled, arrows, box, drawn_line, open_but_for_roys, open_with, pencil, penciled, play_until,
-  selected, start_over, write,
+  all_penciled, arrows, box, drawn_line, open_but_for_roys, open_with, pencil, penciled, selected,
+  start_over, write,
 }
 import ./rules/deal { SheetId, deal }
 import ./rules/notes { all_marks, as_scored, can_hold }
+import ./rules/samples { hyphenated, symbols }
+import ./rules/solving { first_hint_where }
 import ./views/explain { explain }
 import ./views/words { spoken }
 
@@ -222,9 +224,10 @@ test "a total that can be made in two ways shows both" {
 // player.
 test "the page shows all of each step of a long hint, and writes all of its marks" {
   id = SheetId { level: :flood, number: 1 }
-  names = deal(id).names
-  (notes, deduction) = play_until(
-    id,
+  dealt = deal(id)
+  names = dealt.names
+  (notes, deduction) = first_hint_where(
+    dealt,
     next => next.steps.size >= 3
       and next.answers.size >= 3
       and next.steps.any(one => explain(one, next.start(), names).premises.size >= 2),
@@ -384,7 +387,7 @@ test "any blamed pencil marks get the advice just if they have no spare, and one
     rng.shuffle(edit marks)
     if rng.chance(0.4) { marks.sort_by(mark => mark is :pins(1..=9)) }
     marks.truncate(1 + rng.below(2))
-    keys = marks.map(mark => mark.symbol().replace("–", "-").lower_ascii())
+    keys = marks.map(mark => symbols([mark]).lower_ascii())
     var is_advised_in_ink = false
     for key in keys {
       write(tab, spot.bowler, spot.frame, spot.ball, key)
@@ -668,7 +671,7 @@ test "however the pencil marks change, a hint closes just when it relied on one 
   for (frame, ball, truth, _) in trial_boxes {
     if rng.chance(0.3) { write(tab, 0, frame, ball, "f") }
     if penciled(tab, 0, frame, ball) == "" and rng.chance(0.7) {
-      pencil(tab, 0, frame, ball, truth.replace("–", "0"))
+      pencil(tab, 0, frame, ball, hyphenated(truth))
     }
   }
 

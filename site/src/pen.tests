@@ -3,6 +3,7 @@ import test_tabs { BrowserTab, becomes_true, css, open_tab }
 import ./reading { all_penciled, box, drawn_line, ids, pencil, penciled, selected, write }
 import ./rules/bowling { Frame, FrameIndex, legal_frames }
 import ./rules/marks { box_count, mark_of, written }
+import ./rules/samples { hyphenated }
 
 with test_tabs
 
@@ -167,7 +168,7 @@ test "a frame is drawn as it was bowled, in whatever order it's typed and after 
     }
 
     for ball in waiting { type_roll(tab, frame, at, ball) }
-    expect drawn_line(tab, 0).words().list()[at].cut('=').0 == written(frame, at).replace("–", "-")
+    expect drawn_line(tab, 0).words().list()[at].cut('=').0 == hyphenated(written(frame, at))
   }
 }
 

@@ -2,10 +2,9 @@
 import json
 import test_tabs { BrowserTab, css, open_tab, role }
 import ./rules/deal { SheetId, deal }
-import ./rules/hints { Deduction, find_hint }
 import ./rules/notes { Notes }
-import ./rules/samples { all_but }
-import ./rules/sheet { Box }
+import ./rules/samples { hyphenated }
+import ./rules/solving { all_but }
 
 // Boxes are counted from 0 here, as in the code.
 pub fn box(bowler: Int, frame: Int, ball: Int) -> Text { css("#box-{bowler}-{frame}-{ball}") }
@@ -28,7 +27,7 @@ pub fn drawn_line(tab: BrowserTab, bowler: Int) -> Text {
     words.push(word)
   }
 
-  words.join(" ").replace("–", "-")
+  hyphenated(words.join(" "))
 }
 
 pub fn penciled(tab: BrowserTab, bowler: Int, frame: Int, ball: Int) -> Text {
@@ -47,7 +46,7 @@ pub fn all_penciled(tab: BrowserTab) -> List<Text> {
   for bowler in 0..tab.count(css(".name")) {
     for frame in 0..10 {
       for ball in 0..3 {
-        marks = penciled(tab, bowler, frame, ball).replace("–", "-")
+        marks = hyphenated(penciled(tab, bowler, frame, ball))
         if not marks.is_empty() { found.push("{bowler}-{frame}-{ball} {marks}") }
       }
     }
@@ -71,20 +70,6 @@ pub fn open_with(id: SheetId, notes: Notes) -> BrowserTab {
 pub fn open_but_for_roys(frame: Int) -> BrowserTab {
   id = SheetId { level: :flood, number: 1 }
   open_with(id, all_but(deal(id).puzzle, 1, frame))
-}
-
-const corner = Box { bowler: 0, frame: 0, ball: 0 }
-
-// Follows a sheet's hints up to the first that's wanted, and gives the work so far with that hint.
-pub fn play_until(id: SheetId, is_wanted: fn(Deduction) -> Bool) -> (Notes, Deduction) {
-  puzzle = deal(id).puzzle
-  var notes = Notes {}
-  loop {
-    some(:deduction(next)) =
-      find_hint(puzzle, notes, corner, id.level.most_ways) else panic("the sheet has no such hint")
-    if is_wanted(next) { return (notes, next) }
-    for answer in next.answers { notes.write(answer.box, answer.mark) }
-  }
 }
 
 // Clicks a box, and presses a key.

@@ -3,8 +3,9 @@ import ./bowlers { bowl_game }
 import ./bowling { legal_frames }
 import ./deal { Level, SheetId, deal }
 import ./marks { mark_of }
-import ./samples { line, solved_notes }
+import ./samples { line, sheet_of }
 import ./sheet { Sheet, boxes_in }
+import ./solving { solved_notes }
 
 fn audit_of(text: Str) -> LineAudit { audit_line(line(text), Options.of(line(text))) }
 
@@ -57,8 +58,7 @@ test "the count is judged on the whole team" {
     (["X", "34"], 17, Verdict.right), (["X", "34"], 18, :wrong), (["3?", "X"], 17, :unsettled),
     (["8?", "X"], 17, :wrong), (["??", "34"], 18, :wrong), (["78", "34"], 18, :unsettled),
   ] {
-    sheet = Sheet { lines: texts.map(text => line(text)), counts: List.filled(10, count) }
-    expect judge_count(Knowledge(sheet), 0) == verdict
+    expect judge_count(Knowledge(sheet_of(texts, count)), 0) == verdict
   }
 }
 

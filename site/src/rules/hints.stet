@@ -45,6 +45,10 @@ pub fn Hint.is_same_as(self, other: Hint) -> Bool {
   self == other
 }
 
+pub fn Deduction.write_in(self, edit notes: Notes) {
+  for answer in @answers { notes.write(answer.box, answer.mark) }
+}
+
 // Pencils in what the steps up to `last` have found, in the frames that they drew conclusions
 // about.
 pub fn Deduction.pencil_in(self, edit notes: Notes, last: Size) {

@@ -3,29 +3,16 @@ import ./audit { Audit }
 import ./deal { Level, SheetId, deal }
 import ./marks { mark_of }
 import ./notes { Notes, all_marks, in_order }
-import ./samples { pencil_rightly, solved_notes }
-
-const corner = Box { bowler: 0, frame: 0, ball: 0 }
-
-// Solves a sheet by hints alone, and returns how many steps each had.
-fn follow_hints(level: Level, number: Int) -> List<Int> {
-  puzzle = deal(SheetId { level, number }).puzzle
-  var notes = Notes {}, lengths = List<Int>()
-  while find_hint(puzzle, notes, corner, level.most_ways) is some(hint) {
-    :deduction(deduction) = hint else panic("a hint wrote a wrong mark")
-    expect not deduction.answers.is_empty()
-    expect deduction.steps.all(step => not step.findings.is_empty())
-    for answer in deduction.answers { notes.write(answer.box, answer.mark) }
-    lengths.push(deduction.steps.size)
-  }
-
-  expect puzzle.is_solved_by(notes)
-  lengths
-}
+import ./samples { corner }
+import ./solving { ink_rightly, pencil_rightly, solve_by_hints, solved_notes }
 
 test "hints alone solve a sheet, in chains that are short enough to follow" {
-  lengths = follow_hints(each(Level.splash, Level.spill, Level.flood), each(1..=12))
-  expect lengths.all(length => length <= 10)
+  id = SheetId { level: each(Level.splash, Level.spill, Level.flood), number: each(1..=12) }
+  solve_by_hints(deal(id), Notes {}, corner, (deduction, _) => {
+    expect not deduction.answers.is_empty()
+    expect deduction.steps.all(step => not step.findings.is_empty())
+    expect deduction.steps.size <= 10
+  })
 }
 
 test "hints go on from whichever right marks the player has found" {
@@ -34,10 +21,7 @@ test "hints go on from whichever right marks the player has found" {
   var rng = random.new(number)
   for _ in 0..25 {
     var notes = Notes {}
-    for box in puzzle.sheet.boxes() {
-      if rng.chance(0.4) and puzzle.answer(box) != :unused { notes.write(box, puzzle.answer(box)) }
-    }
-
+    ink_rightly(edit notes, puzzle, 0.4, edit rng)
     hint = find_hint(puzzle, notes, corner, Level.flood.most_ways)
     some(:deduction(deduction)) = hint else panic("there's no deduction")
     expect deduction.answers.any(answer => answer.box == deduction.subject)
@@ -68,7 +52,7 @@ test "hints alone rescue a sheet that's been scribbled on" (id: SheetId, seed: I
       :deduction(deduction) => {
         expect audit.problem_count() == 0
         expect deduction.answers.all(answer => answer.mark == puzzle.answer(answer.box))
-        for answer in deduction.answers { notes.write(answer.box, answer.mark) }
+        deduction.write_in(edit notes)
       }
     }
   }
@@ -112,10 +96,11 @@ test "any step pencils just what the steps so far have narrowed, and keeps each 
   seed: Int,
 ) {
   set_time_limit(120s)
-  puzzle = deal(SheetId { level: :flood, number: Int(number) + 1 }).puzzle
-  var rng = random.new(seed), notes = Notes {}
-  pencil_rightly(edit notes, puzzle, edit rng)
-  while find_hint(puzzle, notes, corner, Level.flood.most_ways) is some(:deduction(deduction)) {
+  dealt = deal(SheetId { level: :flood, number: Int(number) + 1 })
+  puzzle = dealt.puzzle
+  var rng = random.new(seed), penciled = Notes {}
+  pencil_rightly(edit penciled, puzzle, edit rng)
+  solve_by_hints(dealt, penciled, corner, (deduction, notes) => {
     reading = notes.laid_over(puzzle.sheet)
     for last in 0..deduction.steps.size - 1 {
       if rng.chance(0.3) { continue }
@@ -128,9 +113,5 @@ test "any step pencils just what the steps so far have narrowed, and keeps each 
           == marks_after(deduction.steps[..=last], box, had)
       }
     }
-
-    for answer in deduction.answers { notes.write(answer.box, answer.mark) }
-  }
-
-  expect puzzle.is_solved_by(notes)
+  })
 }

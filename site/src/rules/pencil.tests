@@ -2,20 +2,14 @@ import random
 import ./bowling { legal_frames }
 import ./marks { written }
 import ./notes { Note, all_marks, can_hold }
-import ./samples { line }
-
-fn box(frame: FrameIndex, ball: Int) -> Box { Box { bowler: 0, frame, ball } }
-
-fn sheet_of(text: Str) -> Sheet { Sheet { lines: [line(text)], counts: List.filled(10, 0) } }
-
-fn symbols(marks: [Mark]) -> Text { marks.map(mark => mark.symbol()).join("").replace("–", "-") }
+import ./samples { box_at, hyphenated, sheet_of, symbols }
 
 // Fills in a last frame that has these dry marks, and gives each box's pencil marks.
 fn filled_tenth(dry: Str) -> Text {
-  sheet = sheet_of("{"?? ".repeat(9)}{dry}")
+  sheet = sheet_of(["{"?? ".repeat(9)}{dry}"])
   var notes = Notes {}
   expect fill_in(edit notes, 0, 9, sheet) == :filled
-  List.filled_by(3, ball => symbols(notes.candidates(box(9, ball), sheet))).join("|")
+  List.filled_by(3, ball => symbols(notes.candidates(box_at(9, ball), sheet))).join("|")
 }
 
 test filled_tenth {
@@ -31,18 +25,21 @@ test filled_tenth {
 test "a box keeps just the pencil marks that could go there, or all of them if none could" {
   (penciled, kept) = each(([0, 5, 9], "-"), ([2, 3, 10], "//"), ([4, 9], "49"))
   outcome: FillOutcome = if kept == "49" { :pencil_does_not_fit } else { :filled }
-  sheet = sheet_of("8?")
+  sheet = sheet_of(["8?"])
   var notes = Notes {}
-  for i in penciled { notes.toggle_pencil(box(0, 1), all_marks[i], sheet_of("??")) }
+  for i in penciled {
+    notes.toggle_pencil(box_at(0, 1), all_marks[i], sheet_of(["??"]))
+  }
+
   expect fill_in(edit notes, 0, 0, sheet) == outcome
-  expect symbols(notes.candidates(box(0, 1), sheet)) == kept
+  expect symbols(notes.candidates(box_at(0, 1), sheet)) == kept
 }
 
 test "pencil marks under ink, or in a closed box, are left for a change of mind" {
-  sheet = sheet_of("??")
+  sheet = sheet_of(["??"])
   var notes = Notes {}
-  for ball in 0..2 { notes.toggle_pencil(box(0, ball), :pins(9), sheet) }
-  notes.write(box(0, 0), :strike)
+  for ball in 0..2 { notes.toggle_pencil(box_at(0, ball), :pins(9), sheet) }
+  notes.write(box_at(0, 0), :strike)
   before = copy notes
   expect fill_in(edit notes, 0, 0, before.laid_over(sheet)) == :filled
   expect notes == before
@@ -56,10 +53,10 @@ fn typed(notes: Notes, at: FrameIndex) -> Text {
 // Fills in a frame that has these dry marks and pencil marks. Gives its pencil marks, or why not.
 fn after_fill_in(dry: Str, penciled: Str) -> Text {
   at = if dry.size == 3 { 9 } else { 0 }
-  sheet = sheet_of("{"?? ".repeat(at)}{dry}")
+  sheet = sheet_of(["{"?? ".repeat(at)}{dry}"])
   var notes = Notes {}
   for ball, keys in penciled.split('|').list() {
-    notes.boxes[box(at, ball)] = Note {
+    notes.boxes[box_at(at, ball)] = Note {
       pencil: all_marks.filter(mark => keys.contains(symbols([mark]))),
     }
   }
@@ -132,7 +129,7 @@ fn as_read(key: u8, ball: Int, dry: Str) -> u8 {
 
 test "Fill in agrees with doing it by hand, and a second press changes nothing" (seed: u16) {
   at = each(0, 9)
-  ways = legal_frames(at).map(frame => written(frame, at).replace("–", "-"))
+  ways = legal_frames(at).map(frame => hyphenated(written(frame, at)))
   var rng = random.new(seed)
   for _ in 0..20 {
     var dry = "", penciled = List<Text>()

@@ -1,14 +1,15 @@
 import random
 import ../rules/bowling { Frame }
 import ../rules/deal { Deal, Level, SheetId, deal }
-import ../rules/hints { Deduction, find_hint }
+import ../rules/hints { Deduction }
 import ../rules/knowledge { Clue, Knowledge }
 import ../rules/chains { after_learning, narrowed_places }
 import ../rules/marks { Mark, mark_of }
 import ../rules/notes { Notes, all_marks }
 import ../rules/options { Options }
-import ../rules/samples { line, pencil_rightly }
+import ../rules/samples { corner, line, sheet_of }
 import ../rules/sheet { Box, Sheet, boxes_in }
+import ../rules/solving { ink_rightly, pencil_rightly, solve_by_hints }
 import ./skeptic { expect_true, follow_sums, is_true_of, read_remark, rolls_of }
 
 fn text_of(explanation: Explanation) -> Text {
@@ -23,18 +24,11 @@ fn text_of(explanation: Explanation) -> Text {
 }
 
 // Every hint that it takes to solve a sheet, from these notes on.
-fn hints_to_solve(dealt: Deal, take notes: Notes, near: Box) -> List<Deduction> {
+fn hints_to_solve(dealt: Deal, notes: Notes, near: Box) -> List<Deduction> {
   var all = List<Deduction>()
-  while find_hint(dealt.puzzle, notes, near, dealt.id.level.most_ways)
-      is some(:deduction(deduction)) {
-    for answer in deduction.answers { notes.write(answer.box, answer.mark) }
-    all.push(deduction)
-  }
-
+  solve_by_hints(dealt, notes, near, (hint, _) => all.push(hint))
   all
 }
-
-const corner = Box { bowler: 0, frame: 0, ball: 0 }
 
 fn explanations(level: Level, number: Int) -> List<Explanation> {
   dealt = deal(SheetId { level, number })
@@ -44,7 +38,7 @@ fn explanations(level: Level, number: Int) -> List<Explanation> {
 
 // Explains one clue on a sheet where the machine counted `count` pins in every frame.
 fn explained(lines: [Str], count: Int, clue: Clue) -> Text {
-  before = Knowledge(Sheet { lines: lines.map(text => line(text)), counts: List.filled(10, count) })
+  before = Knowledge(sheet_of(lines, count))
   after = after_learning(before, [clue], 4)
   step = Step { clue, before, after, findings: narrowed_places(before, after) }
   names: List<Text> = ["Ada", "Bud", "Cleo"]
@@ -161,11 +155,7 @@ test "so it is on any sheet, wherever the player has got to" (id: SheetId, seed:
   dealt = deal(id)
   boxes = dealt.puzzle.sheet.boxes()
   var rng = random.new(seed), notes = Notes {}
-  for box in boxes {
-    answer = dealt.puzzle.answer(box)
-    if rng.chance(0.2) and answer != :unused { notes.write(box, answer) }
-  }
-
+  ink_rightly(edit notes, dealt.puzzle, 0.2, edit rng)
   expect_true_hints(dealt, notes, boxes[rng.below(boxes.size)])
 }
 
@@ -184,9 +174,9 @@ fn expect_news(explanation: Explanation, notes: Notes, dealt: Deal) {
 
 fn expect_true_hints_from_pencil(id: SheetId, seed: Int) {
   dealt = deal(id)
-  var rng = random.new(seed), notes = Notes {}
-  pencil_rightly(edit notes, dealt.puzzle, edit rng)
-  while find_hint(dealt.puzzle, notes, corner, id.level.most_ways) is some(:deduction(next)) {
+  var rng = random.new(seed), penciled = Notes {}
+  pencil_rightly(edit penciled, dealt.puzzle, edit rng)
+  solve_by_hints(dealt, penciled, corner, (next, notes) => {
     for step in next.steps {
       expect_true_step(step, next.start(), dealt, if next.relies_on_pencil { notes } else { none })
       expect_news(explain(step, next.start(), dealt.names), notes, dealt)
@@ -199,11 +189,7 @@ fn expect_true_hints_from_pencil(id: SheetId, seed: Int) {
       expect next.steps.is_empty() or next.steps[0].before == inked
       expect next.answers.all(answer => unaided.settled_mark(answer.box) == answer.mark)
     }
-
-    for answer in next.answers { notes.write(answer.box, answer.mark) }
-  }
-
-  expect dealt.puzzle.is_solved_by(notes)
+  })
 }
 
 test "so it is with any right pencil marks, and each step goes beyond them" (
@@ -276,13 +262,8 @@ fn expect_to_follow(hint: Deduction, notes: Notes, dealt: Deal) {
   }
 }
 
-fn expect_hints_to_follow(dealt: Deal, take notes: Notes, near: Box) {
-  while find_hint(dealt.puzzle, notes, near, dealt.id.level.most_ways) is some(:deduction(next)) {
-    expect_to_follow(next, notes, dealt)
-    for answer in next.answers { notes.write(answer.box, answer.mark) }
-  }
-
-  expect dealt.puzzle.is_solved_by(notes)
+fn expect_hints_to_follow(dealt: Deal, notes: Notes, near: Box) {
+  solve_by_hints(dealt, notes, near, (hint, so_far) => expect_to_follow(hint, so_far, dealt))
 }
 
 test "each conclusion and mark of a hint follows from what it has printed" {
@@ -297,11 +278,7 @@ test "so it does on any sheet, from any right ink and pencil marks" (id: SheetId
   boxes = dealt.puzzle.sheet.boxes()
   var rng = random.new(seed), notes = Notes {}
   share_inked = 0.3 * rng.float()
-  for box in boxes {
-    answer = dealt.puzzle.answer(box)
-    if rng.chance(share_inked) and answer != :unused { notes.write(box, answer) }
-  }
-
+  ink_rightly(edit notes, dealt.puzzle, share_inked, edit rng)
   if rng.chance(0.7) { pencil_rightly(edit notes, dealt.puzzle, edit rng) }
   expect_hints_to_follow(dealt, notes, boxes[rng.below(boxes.size)])
 }

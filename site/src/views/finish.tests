@@ -1,7 +1,7 @@
 import test_tabs { BrowserTab, css, open_tab }
 import ../reading { drawn_line, ids, open_with, write }
 import ../rules/deal { deal }
-import ../rules/samples { all_but, solved_notes }
+import ../rules/solving { all_but, solved_notes }
 
 with test_tabs
 

@@ -1,6 +1,7 @@
 import test_tabs { BoundingBox, BrowserTab, css, open_tab, wait }
-import ../reading { box, open_but_for_roys, open_with, pencil, play_until }
-import ../rules/deal { SheetId }
+import ../reading { box, open_but_for_roys, open_with, pencil }
+import ../rules/deal { SheetId, deal }
+import ../rules/solving { first_hint_where }
 
 with test_tabs
 
@@ -78,7 +79,7 @@ test "each step of a hint can be read, with its marks and its box in sight, in a
   // steps.
   (number, marks) = each((243, 8), (2, 5))
   id = SheetId { level: :flood, number }
-  (notes, deduction) = play_until(id, next => next.answers.size == marks)
+  (notes, deduction) = first_hint_where(deal(id), next => next.answers.size == marks)
   tab = open_with(id, notes)
   tab.resize(width, height)
   tab.click(box(0, 0, 0))
