@@ -1,10 +1,8 @@
 import json { Json }
 import random { Rng }
 import test_tabs { BrowserTab, css, open_tab, role, wait }
-import ./reading {
-  all_penciled, arrows, box, drawn_line, open_but_for_roys, open_with, pencil, penciled, selected,
-  start_over, write,
-}
+import ./playing { open_but_for_roys, open_with, pencil, start_over, write }
+import ./reading { all_penciled, arrows, box, drawn_line, penciled, saved_work, selected }
 import ./rules/deal { SheetId, deal }
 import ./rules/notes { all_marks, as_scored, can_hold }
 import ./rules/samples { hyphenated, symbols }
@@ -272,7 +270,7 @@ data SavedCounts { sheets: Map<Text, SavedCount> }
 SavedCounts is Json
 
 fn hints_counted(tab: BrowserTab, name: Str) -> Int {
-  stored = tab.stored(:local, "soggy-bowling/work") else return 0
+  stored = saved_work(tab) else return 0
   json.decode<SavedCounts>(stored).sheets.get(name)?.hints else 0
 }
 

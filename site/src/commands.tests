@@ -1,5 +1,6 @@
 import test_tabs { BrowserTab, css, open_tab, role }
-import ./reading { all_penciled, drawn_line, open_but_for_roys, selected }
+import ./playing { open_but_for_roys }
+import ./reading { all_penciled, drawn_line, saved_work, selected }
 
 with test_tabs
 
@@ -54,7 +55,7 @@ test "Enter, held on Pencil it in, leaves the hint at its step" {
 // The work, the count of hints, the hint's stage, the selected box and the pen.
 fn state(tab: BrowserTab) -> List<Text?> {
   [
-    tab.stored(:local, "soggy-bowling/work"),
+    saved_work(tab),
     tab.texts(css("aside")).join(""),
     selected(tab),
     tab.attribute(role(:button, "Pencil"), "aria-pressed"),

@@ -1,6 +1,7 @@
 import random
 import test_tabs { BrowserTab, becomes_true, css, open_tab }
-import ./reading { all_penciled, box, drawn_line, ids, pencil, penciled, selected, write }
+import ./playing { pencil, write }
+import ./reading { all_penciled, box, drawn_line, ids, penciled, selected }
 import ./rules/bowling { Frame, FrameIndex, legal_frames }
 import ./rules/marks { box_count, mark_of, written }
 import ./rules/samples { hyphenated }

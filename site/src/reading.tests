@@ -1,10 +1,6 @@
-// Reads the sheet back from what the page has drawn.
-import json
-import test_tabs { BrowserTab, css, open_tab, role }
-import ./rules/deal { SheetId, deal }
-import ./rules/notes { Notes }
+// Reads back what the page has drawn, and what it has saved. Nothing here changes the page.
+import test_tabs { BrowserTab, css }
 import ./rules/samples { hyphenated }
-import ./rules/solving { all_but }
 
 // Boxes are counted from 0 here, as in the code.
 pub fn box(bowler: Int, frame: Int, ball: Int) -> Text { css("#box-{bowler}-{frame}-{ball}") }
@@ -57,38 +53,6 @@ pub fn all_penciled(tab: BrowserTab) -> List<Text> {
 
 pub fn selected(tab: BrowserTab) -> Text? { tab.attribute(css(".roll[aria-current=true]"), "id") }
 
-// Opens a sheet that already has this work on it.
-pub fn open_with(id: SheetId, notes: Notes) -> BrowserTab {
-  tab = open_tab("/")
-  work = "\{\"sheets\":\{\"{id.text()}\":\{\"notes\":{json.encode(notes)}\}\}\}"
-  tab.store(:local, "soggy-bowling/work", work)
-  tab.visit("/?sheet={id.text()}")
-  tab
-}
-
-// Flood 1, with every lost roll inked but for those in one of Roy's frames.
-pub fn open_but_for_roys(frame: Int) -> BrowserTab {
-  id = SheetId { level: :flood, number: 1 }
-  open_with(id, all_but(deal(id).puzzle, 1, frame))
-}
-
-// Clicks a box, and presses a key.
-pub fn write(tab: BrowserTab, bowler: Int, frame: Int, ball: Int, key: Str) {
-  tab.click(box(bowler, frame, ball))
-  tab.press(key)
-}
-
-// Takes up the pencil, presses each of these keys in a box, and puts it down again.
-pub fn pencil(tab: BrowserTab, bowler: Int, frame: Int, ball: Int, keys: Str) {
-  tab.click(box(bowler, frame, ball))
-  for key in "p{keys}p".chars { tab.press("{key}") }
-}
-
-pub fn start_over(tab: BrowserTab) {
-  tab.click(role(:button, "Start over"))
-  tab.click("Rub it all out")
-}
-
 // The ids of the boxes, totals and counts that have a class, in the order of the sheet.
 pub fn ids(tab: BrowserTab, class: Str) -> List<Text> {
   var all = List<Text>()
@@ -110,3 +74,8 @@ pub fn arrows(tab: BrowserTab) -> List<Text> {
     i => tab.attribute(css(".arrows > path:nth-of-type({i + 1})"), "data-to") else "",
   )
 }
+
+// This is spelled out apart from the page's own, since a new key would lose everyone's work.
+pub const work_key = "soggy-bowling/work"
+
+pub fn saved_work(tab: BrowserTab) -> Text? { tab.stored(:local, work_key) }

@@ -1,6 +1,7 @@
 import random { Rng }
 import test_tabs { BrowserTab, css, open_tab, role, wait }
-import ./reading { drawn_line, penciled, start_over, write }
+import ./playing { start_over, write }
+import ./reading { drawn_line, penciled, saved_work, work_key }
 
 with test_tabs
 
@@ -22,7 +23,7 @@ test "work that was saved earlier opens on its own sheet, and on no other" {
   ink = `[{"bowler":0,"frame":9,"ball":2},{"ink":{"pins":4},"pencil":[]}]`
   pencil = `[{"bowler":1,"frame":9,"ball":0},{"ink":null,"pencil":[{"pins":7},"strike"]}]`
   work = `{"sheets":{"splash-999999":{"notes":{"boxes":[` + "{ink},{pencil}" + `]},"hints":1}}}`
-  tab.store(:local, "soggy-bowling/work", work)
+  tab.store(:local, work_key, work)
   tab.visit("/?sheet=splash-999999")
   expect drawn_line(tab, 0).ends_with(" ?84=131") and penciled(tab, 1, 9, 0) == "7X"
   expect not tab.is_disabled("Start over")
@@ -179,7 +180,7 @@ test "the copied link names the sheet" {
 
 test "damaged saves don't stop the page" {
   tab = open_tab("/")
-  tab.store(:local, "soggy-bowling/work", "[oops")
+  tab.store(:local, work_key, "[oops")
   tab.store(:local, "soggy-bowling/recent", `{"sheets":[{"level":"soup","number":0}]}`)
   tab.visit("/")
   tab.press("2")
@@ -190,13 +191,12 @@ fn messages(tab: BrowserTab) -> List<Text> {
   tab.texts(css(".toast")).map(words => words.replace(" ×", ""))
 }
 
-const work_key = "soggy-bowling/work"
 const unreadable = "Your saved work couldn't be read, so the sheets are starting blank."
 
 // Inks a miss in Lou's frame 1, and gives the text that's saved.
 fn save_a_miss(tab: BrowserTab) -> Text {
   write(tab, 0, 0, 1, "0")
-  tab.stored(:local, work_key) else panic("nothing was saved")
+  saved_work(tab) else panic("nothing was saved")
 }
 
 test "saved work that can't be read gets a message, which stays until it's closed" {

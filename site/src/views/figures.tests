@@ -1,5 +1,6 @@
 import test_tabs { css, open_tab }
-import ../reading { box, drawn_line, ids, write }
+import ../playing { write }
+import ../reading { box, drawn_line, ids }
 
 with test_tabs
 

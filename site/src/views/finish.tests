@@ -1,5 +1,6 @@
 import test_tabs { BrowserTab, css, open_tab }
-import ../reading { drawn_line, ids, open_with, write }
+import ../playing { open_with, write }
+import ../reading { drawn_line, ids }
 import ../rules/deal { deal }
 import ../rules/solving { all_but, solved_notes }
 
@@ -8,7 +9,7 @@ with test_tabs
 const answers: List<Text> = ["7- 3/ x 81 x 9- 3/ 3/ 8/ 9/7", "6/ x x x -4 7- 61 8/ 1/ 9/7"]
 
 // Types both games into the first sheet, over the dry boxes too.
-fn fill_in(tab: BrowserTab) {
+fn type_answers(tab: BrowserTab) {
   for bowler, line in answers {
     for frame, word in line.words().list() {
       for ball in 0..word.size { write(tab, bowler, frame, ball, word[ball..ball + 1]) }
@@ -20,7 +21,7 @@ test "the last right mark finishes the sheet, and the results are the games'" {
   tab = open_tab("/")
   expect tab.texts(css("#progress")) == ["19 frames to go."]
   expect tab.count(css(".wet")) == 1
-  fill_in(tab)
+  type_answers(tab)
   expect tab.count(css(".wet")) == 0
   expect drawn_line(tab, 1) == "6/=20 X=50 X=70 X=84 -4=88 7-=95 61=102 8/=113 1/=132 9/7=149"
   expect tab.texts(css("#summary")) == ["Bowl Weevils scored 299. You didn't take a single hint."]
@@ -33,7 +34,7 @@ test "the last right mark finishes the sheet, and the results are the games'" {
 
 test "a full sheet with one wrong mark isn't finished, and says where to look" {
   tab = open_tab("/")
-  fill_in(tab)
+  type_answers(tab)
   write(tab, 1, 9, 2, "6")
   expect tab.texts(css("#progress")) == ["Every frame is filled in. What's in red doesn't add up."]
   expect ids(tab, ".wrong") == ["count-9"] and not tab.is_visible("RECOVERED")
@@ -73,7 +74,7 @@ test "a hint that's opened three times is one hint" {
     tab.click("Close the hint")
   }
 
-  fill_in(tab)
+  type_answers(tab)
   expect tab.texts(css("#summary")) == ["Bowl Weevils scored 299. You took 1 hint."]
 }
 
@@ -85,7 +86,7 @@ test "Start over keeps the count of hints" {
     tab.click(label)
   }
 
-  fill_in(tab)
+  type_answers(tab)
   expect tab.texts(css("#summary")) == ["Bowl Weevils scored 299. You took 2 hints."]
 }
 

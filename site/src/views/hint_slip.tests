@@ -1,5 +1,6 @@
 import test_tabs { BoundingBox, BrowserTab, css, open_tab, wait }
-import ../reading { box, open_but_for_roys, open_with, pencil }
+import ../playing { open_but_for_roys, open_with, pencil }
+import ../reading { box }
 import ../rules/deal { SheetId, deal }
 import ../rules/solving { first_hint_where }
 

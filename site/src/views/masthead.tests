@@ -1,5 +1,6 @@
 import test_tabs { BrowserTab, css, open_tab, role, wait }
-import ../reading { drawn_line, penciled, write }
+import ../playing { write }
+import ../reading { drawn_line, penciled, saved_work }
 
 with test_tabs
 
@@ -55,8 +56,6 @@ test "saying yes clears that sheet alone, and Undo brings its work back" {
   tab.click("Undo")
   expect has_the_work(tab)
 }
-
-fn saved_work(tab: BrowserTab) -> Text? { tab.stored(:local, "soggy-bowling/work") }
 
 // A toast can still be reached from a dialog, and is outside it.
 type Focus = as_opened | on_the_words | on_a_toast | after_a_toast

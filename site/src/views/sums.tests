@@ -1,5 +1,6 @@
 import test_tabs { BrowserTab, css, open_tab }
-import ../reading { arrows, box, write }
+import ../playing { write }
+import ../reading { arrows, box }
 
 with test_tabs
 
