@@ -81,7 +81,8 @@ fn is_possible(mark: Mark, box: Box, known: Knowledge) -> Bool {
   )
 }
 
-// What a box should show once these steps are penciled in, from the ticket's words.
+// What a box should show once these steps are penciled in, worked out apart from the code by
+// the rule for Pencil it in that README.md gives.
 fn marks_after(steps: [Step], box: Box, had: List<Mark>) -> List<Mark> {
   (start, now) = (steps[0].before, steps[steps.size - 1].after)
   is_covered = steps.any(step => step.findings.has(Place { bowler: box.bowler, frame: box.frame }))

@@ -115,7 +115,7 @@ test "what's said of any options is true of just those" (
 }
 
 // A way to score fixes a number or two, so these are shaped like what sums leave.
-test "so it is of what several ways to score leave" (
+test "what's said of the options that several ways to score leave is true of just those" (
   first_way: (u8, u8),
   ways: List<(u8, u8)>,
   is_last: Bool,
