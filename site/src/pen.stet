@@ -70,9 +70,8 @@ pub fn enter(mark: Mark) {
 }
 
 pub fn fill_in() {
-  box = @selected
   var filled = copy play.notes
-  match pencil.fill_in(edit filled, box.bowler, box.frame, play.reading) {
+  match pencil.fill_in(edit filled, @selected.place(), play.reading) {
     :filled => play.change(notes => { notes = copy filled })
     :cannot_be_bowled =>
       toasts.show("That frame can't be bowled as it's written, so nothing was filled in.")

@@ -4,7 +4,7 @@ import ./bowling { legal_frames }
 import ./deal { Level, SheetId, deal }
 import ./marks { mark_of }
 import ./samples { line, sheet_of }
-import ./sheet { Sheet, boxes_in }
+import ./sheet { Place, Sheet, boxes_in }
 import ./solving { solved_notes }
 
 fn audit_of(text: Str) -> LineAudit { audit_line(line(text), Options.of(line(text))) }
@@ -70,7 +70,10 @@ test "a full sheet shows a problem exactly when a frame is wrong" {
     for at in 0..frame_count {
       for frame in legal_frames(at) {
         var notes = copy solved
-        for box in boxes_in(bowler, at) { notes.write(box, mark_of(frame, at, box.ball)) }
+        for box in boxes_in(Place { bowler, frame: at }) {
+          notes.write(box, mark_of(frame, at, box.ball))
+        }
+
         reading = notes.laid_over(puzzle.sheet)
         expect (Audit.of(Knowledge(reading)).problem_count() == 0) == puzzle.is_solved_by(notes)
       }

@@ -1,11 +1,8 @@
 // Finds a short chain of sums that settles a box which is still empty.
-import ./bowling { FrameIndex, Game, frame_count }
+import ./bowling { Game, frame_count }
 import ./knowledge { Clue, Knowledge, clues_on }
 import ./marks { Mark, mark_of }
-import ./sheet { Box, boxes_in }
-
-// One bowler's frame.
-pub data Place { bowler: Size, frame: FrameIndex }
+import ./sheet { Box, Place, boxes_in }
 
 pub data Answer { box: Box, mark: Mark }
 
@@ -24,7 +21,7 @@ pub fn answers_at(known: Knowledge, place: Place) -> List<Answer> {
     }
   }
 
-  boxes_in(place.bowler, place.frame).filter_map(box => answer_for(known, box))
+  boxes_in(place).filter_map(box => answer_for(known, box))
 }
 
 pub spec fn Answer.is_true(self, team: [Game]) -> Bool {
@@ -83,7 +80,7 @@ pub fn after_learning(start: Knowledge, clues: [Clue], most_ways: Int) -> Knowle
 // Finds the shortest chain that it can, and among those the nearest. It's none if nothing is left
 // that can be settled.
 pub fn find_chain(start: Knowledge, near: Box, most_ways: Int) -> Chain? {
-  try candidates(start, most_ways).min_by(
+  try chains_to_choose_from(start, most_ways).min_by(
     chain => (
       chain.clues.size,
       (chain.target.frame - near.frame).abs() + (Int(chain.target.bowler) - near.bowler).abs(),
@@ -91,7 +88,7 @@ pub fn find_chain(start: Knowledge, near: Box, most_ways: Int) -> Chain? {
   )
 }
 
-fn candidates(start: Knowledge, most_ways: Int) -> List<Chain> {
+fn chains_to_choose_from(start: Knowledge, most_ways: Int) -> List<Chain> {
   given = answered_places(start).map(target => Chain { target, clues: [] })
   if not given.is_empty() { return given }
 

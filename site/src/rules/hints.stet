@@ -1,8 +1,7 @@
 // A hint either points out wrong ink or pencil marks, or reasons its way to the next mark.
 import ./bowling { Game }
 import ./chains {
-  Answer, Chain, Place, after_learning, answered_places, answers_at, find_chain, narrowed_places,
-  reads,
+  Answer, Chain, after_learning, answered_places, answers_at, find_chain, narrowed_places, reads,
 }
 import ./knowledge { Clue, Knowledge }
 import ./marks { Mark }
@@ -10,7 +9,7 @@ import ./mistakes { find_mistake, find_omission }
 import ./notes { Notes }
 import ./pencil { leaves_room_for, pencil_narrowed, with_pencil }
 import ./puzzle { Puzzle }
-import ./sheet { Box, Sheet }
+import ./sheet { Box, Place, Sheet }
 
 // One sum, with what was known on each side of it. `findings` are the frames that it narrows and
 // that the rest of the hint relies on.
@@ -57,9 +56,8 @@ pub fn Deduction.pencil_in(self, edit notes: Notes, last: Size) {
 
   // No other frame changes.
   claim every box: Box {
-    notes.at(box) == (old notes).at(box) or any step in @steps[..=last] {
-      step.findings.has(Place { bowler: box.bowler, frame: box.frame })
-    }
+    notes.at(box) == (old notes).at(box)
+      or any step in @steps[..=last] { step.findings.has(box.place()) }
   }
 
   // While the ink and the pencil marks are right, no true roll is left out.
@@ -71,7 +69,7 @@ pub fn Deduction.pencil_in(self, edit notes: Notes, last: Size) {
   }
 
   for place in @steps[..=last].flat_map(step => step.findings) {
-    pencil_narrowed(edit notes, place.bowler, place.frame, @start(), @steps[last].after)
+    pencil_narrowed(edit notes, place, @start(), @steps[last].after)
   }
 }
 

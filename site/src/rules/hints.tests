@@ -85,7 +85,7 @@ fn is_possible(mark: Mark, box: Box, known: Knowledge) -> Bool {
 // the rule for Pencil it in that README.md gives.
 fn marks_after(steps: [Step], box: Box, had: List<Mark>) -> List<Mark> {
   (start, now) = (steps[0].before, steps[steps.size - 1].after)
-  is_covered = steps.any(step => step.findings.has(Place { bowler: box.bowler, frame: box.frame }))
+  is_covered = steps.any(step => step.findings.has(box.place()))
   is_narrowed =
     all_marks.any(mark => is_possible(mark, box, start) and not is_possible(mark, box, now))
   left = all_marks.filter(mark => is_possible(mark, box, now) and (had.is_empty() or had.has(mark)))

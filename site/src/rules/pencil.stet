@@ -1,11 +1,11 @@
 // What pencil marks rule out, and the ways to pencil in many at once. `reading` is always the sheet
 // with the player's ink on it.
-import ./bowling { Frame, FrameIndex, Game }
+import ./bowling { Frame, Game }
 import ./knowledge { Knowledge }
 import ./marks { Mark, allows, mark_of }
 import ./notes { Notes, all_marks, as_scored, can_hold, in_order, narrowed, reads_as }
 import ./options { Options }
-import ./sheet { Box, Sheet, boxes_in }
+import ./sheet { Box, Place, Sheet, boxes_in }
 
 // Whether no box's pencil marks leave out its roll in these games.
 pub spec fn leaves_room_for(notes: Notes, reading: Sheet, team: [Game]) -> Bool {
@@ -35,8 +35,8 @@ pub fn allows_more(now: Notes, before: Notes, reading: Sheet) -> Bool {
   // If not, no way to bowl a frame has come back, so whatever followed from the marks still does.
   claim every box: Box {
     every frame: Frame {
-      if not result and reading.has(box) and fits_all(frame, box.bowler, box.frame, now, reading) {
-        fits_all(frame, box.bowler, box.frame, before, reading)
+      if not result and reading.has(box) and fits_all(frame, box.place(), now, reading) {
+        fits_all(frame, box.place(), before, reading)
       }
     }
   }
@@ -84,62 +84,56 @@ fn narrow_to(edit notes: Notes, box: Box, options: Options, reading: Sheet) {
 }
 
 // Whether a frame is legal, and would be written with these dry marks and ink.
-spec fn fits_ink(frame: Frame, bowler: Size, at: FrameIndex, reading: Sheet) -> Bool {
-  frame.is_legal(at) and reading.lines[bowler].cells[at].matches(frame, at)
+spec fn fits_ink(frame: Frame, place: Place, reading: Sheet) -> Bool {
+  frame.is_legal(place.frame)
+    and reading.lines[place.bowler].cells[place.frame].matches(frame, place.frame)
 }
 
 // Whether the pencil marks in each of its boxes leave room for it too.
-spec fn fits_all(frame: Frame, bowler: Size, at: FrameIndex, notes: Notes, reading: Sheet) -> Bool {
-  fits_ink(frame, bowler, at, reading) and every box in boxes_in(bowler, at) {
-    notes.keeps(mark_of(frame, at, box.ball), box, reading)
+spec fn fits_all(frame: Frame, place: Place, notes: Notes, reading: Sheet) -> Bool {
+  fits_ink(frame, place, reading) and every box in boxes_in(place) {
+    notes.keeps(mark_of(frame, place.frame, box.ball), box, reading)
   }
 }
 
 // Whether some way to bowl this box's frame fits all of its marks, and has this roll here.
 spec fn could_go(mark: Mark, box: Box, notes: Notes, reading: Sheet) -> Bool {
   mark != :unused and any frame: Frame {
-    fits_all(frame, box.bowler, box.frame, notes, reading)
-      and mark_of(frame, box.frame, box.ball) == mark
+    fits_all(frame, box.place(), notes, reading) and mark_of(frame, box.frame, box.ball) == mark
   }
 }
 
 // Those of these ways to bowl a frame that none of its boxes' pencil marks rule out.
-fn left_by_pencil(
-  frames: [Frame],
-  bowler: Size,
-  at: FrameIndex,
-  notes: Notes,
-  reading: Sheet,
-) -> List<Frame> {
-  require bowler < reading.lines.size
+fn left_by_pencil(frames: [Frame], place: Place, notes: Notes, reading: Sheet) -> List<Frame> {
+  require place.bowler < reading.lines.size
   claim every frame: Frame {
     result.has(frame)
-      == (frames.has(frame) and every box in boxes_in(bowler, at) {
-        notes.keeps(mark_of(frame, at, box.ball), box, reading)
+      == (frames.has(frame) and every box in boxes_in(place) {
+        notes.keeps(mark_of(frame, place.frame, box.ball), box, reading)
       })
   }
 
-  boxes = boxes_in(bowler, at)
+  boxes = boxes_in(place)
   frames.filter(
-    frame => boxes.all(box => allows(notes.candidates(box, reading), mark_of(frame, at, box.ball)))
+    frame => boxes.all(
+      box => allows(notes.candidates(box, reading), mark_of(frame, place.frame, box.ball))
+    )
   )
 }
 
 pub type FillOutcome = filled | cannot_be_bowled | pencil_does_not_fit
 
 // Pencils in what a frame's dry marks, ink and pencil marks allow together.
-pub fn fill_in(edit notes: Notes, bowler: Size, at: FrameIndex, reading: Sheet) -> FillOutcome {
-  require bowler < reading.lines.size
-  claim (result != :cannot_be_bowled) == any frame: Frame { fits_ink(frame, bowler, at, reading) }
-  claim (result == :filled) == any frame: Frame { fits_all(frame, bowler, at, old notes, reading) }
+pub fn fill_in(edit notes: Notes, place: Place, reading: Sheet) -> FillOutcome {
+  require place.bowler < reading.lines.size
+  claim (result != :cannot_be_bowled) == any frame: Frame { fits_ink(frame, place, reading) }
+  claim (result == :filled) == any frame: Frame { fits_all(frame, place, old notes, reading) }
   claim result == :filled or identical(notes, old notes)
   claim notes.trims(old notes)
-  claim every box: Box {
-    (box.bowler == bowler and box.frame == at) or notes.at(box) == (old notes).at(box)
-  }
+  claim every box: Box { box.place() == place or notes.at(box) == (old notes).at(box) }
 
   // A box with nothing in it gets just the marks that could legally go there.
-  claim every box in boxes_in(bowler, at) {
+  claim every box in boxes_in(place) {
     if reading.mark(box) is none and (old notes).at(box).pencil.is_empty() {
       every mark: Mark {
         notes.at(box).pencil.has(mark) == could_go(mark, box, old notes, reading)
@@ -148,7 +142,7 @@ pub fn fill_in(edit notes: Notes, bowler: Size, at: FrameIndex, reading: Sheet) 
   }
 
   // A box with pencil marks keeps just those that could, or all of them if none could.
-  claim every box in boxes_in(bowler, at) {
+  claim every box in boxes_in(place) {
     had = (old notes).at(box).pencil
     if reading.mark(box) is none and any typed in had {
       could_go(reads_as(typed, box, reading), box, old notes, reading)
@@ -169,20 +163,20 @@ pub fn fill_in(edit notes: Notes, bowler: Size, at: FrameIndex, reading: Sheet) 
     }
   }
 
-  var options = Options.of(reading.lines[bowler])
-  if options.frames[at].is_empty() { return :cannot_be_bowled }
+  var options = Options.of(reading.lines[place.bowler])
+  if options.frames[place.frame].is_empty() { return :cannot_be_bowled }
 
   // Whole frames are ruled out before any box changes, so one pass works in both directions.
-  options.frames[at] = left_by_pencil(options.frames[at], bowler, at, notes, reading)
-  if options.frames[at].is_empty() { return :pencil_does_not_fit }
-  prove every box in boxes_in(bowler, at) {
+  options.frames[place.frame] = left_by_pencil(options.frames[place.frame], place, notes, reading)
+  if options.frames[place.frame].is_empty() { return :pencil_does_not_fit }
+  prove every box in boxes_in(place) {
     every mark: Mark {
       possible_marks(options, box).has(mark) == could_go(mark, box, notes, reading)
     }
   }
 
-  for done, box in boxes_in(bowler, at) {
-    invariant every other in boxes_in(bowler, at) {
+  for done, box in boxes_in(place) {
+    invariant every other in boxes_in(place) {
       if other.ball >= done {
         notes.at(other) == (old notes).at(other)
       } else {
@@ -198,17 +192,9 @@ pub fn fill_in(edit notes: Notes, bowler: Size, at: FrameIndex, reading: Sheet) 
 }
 
 // Pencils in what's left in each of a frame's boxes that has been narrowed since the `start`.
-pub fn pencil_narrowed(
-  edit notes: Notes,
-  bowler: Size,
-  at: FrameIndex,
-  start: Knowledge,
-  now: Knowledge,
-) {
+pub fn pencil_narrowed(edit notes: Notes, place: Place, start: Knowledge, now: Knowledge) {
   claim notes.trims(old notes)
-  claim every box: Box {
-    (box.bowler == bowler and box.frame == at) or notes.at(box) == (old notes).at(box)
-  }
+  claim every box: Box { box.place() == place or notes.at(box) == (old notes).at(box) }
 
   claim every team: List<Game> {
     if now.sheet.fits(team) and leaves_room_for(old notes, now.sheet, team) {
@@ -216,9 +202,10 @@ pub fn pencil_narrowed(
     }
   }
 
-  for box in boxes_in(bowler, at) {
-    if possible_marks(now.lines[bowler], box) != possible_marks(start.lines[bowler], box) {
-      narrow_to(edit notes, box, now.lines[bowler], now.sheet)
+  for box in boxes_in(place) {
+    if possible_marks(now.lines[place.bowler], box)
+        != possible_marks(start.lines[place.bowler], box) {
+      narrow_to(edit notes, box, now.lines[place.bowler], now.sheet)
     }
   }
 }

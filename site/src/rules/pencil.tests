@@ -1,14 +1,16 @@
 import random
-import ./bowling { legal_frames }
+import ./bowling { FrameIndex, legal_frames }
 import ./marks { written }
 import ./notes { Note, all_marks, can_hold }
 import ./samples { box_at, hyphenated, sheet_of, symbols }
+
+fn place_at(frame: FrameIndex) -> Place { Place { bowler: 0, frame } }
 
 // Fills in a last frame that has these dry marks, and gives each box's pencil marks.
 fn filled_tenth(dry: Str) -> Text {
   sheet = sheet_of(["{"?? ".repeat(9)}{dry}"])
   var notes = Notes {}
-  expect fill_in(edit notes, 0, 9, sheet) == :filled
+  expect fill_in(edit notes, place_at(9), sheet) == :filled
   List.filled_by(3, ball => symbols(notes.candidates(box_at(9, ball), sheet))).join("|")
 }
 
@@ -31,7 +33,7 @@ test "a box keeps just the pencil marks that could go there, or all of them if n
     notes.toggle_pencil(box_at(0, 1), all_marks[i], sheet_of(["??"]))
   }
 
-  expect fill_in(edit notes, 0, 0, sheet) == outcome
+  expect fill_in(edit notes, place_at(0), sheet) == outcome
   expect symbols(notes.candidates(box_at(0, 1), sheet)) == kept
 }
 
@@ -41,13 +43,13 @@ test "pencil marks under ink, or in a closed box, are left for a change of mind"
   for ball in 0..2 { notes.toggle_pencil(box_at(0, ball), :pins(9), sheet) }
   notes.write(box_at(0, 0), :strike)
   before = copy notes
-  expect fill_in(edit notes, 0, 0, before.laid_over(sheet)) == :filled
+  expect fill_in(edit notes, place_at(0), before.laid_over(sheet)) == :filled
   expect notes == before
 }
 
 // The pencil marks in a frame as they were typed, such as "78|-12/".
 fn typed(notes: Notes, at: FrameIndex) -> Text {
-  boxes_in(0, at).map(place => symbols(notes.at(place).pencil)).join("|")
+  boxes_in(place_at(at)).map(box => symbols(notes.at(box).pencil)).join("|")
 }
 
 // Fills in a frame that has these dry marks and pencil marks. Gives its pencil marks, or why not.
@@ -62,7 +64,7 @@ fn after_fill_in(dry: Str, penciled: Str) -> Text {
   }
 
   reading = notes.laid_over(sheet)
-  outcome = fill_in(edit notes, 0, at, reading)
+  outcome = fill_in(edit notes, place_at(at), reading)
   if outcome == :filled { typed(notes, at) } else { outcome.name }
 }
 
@@ -133,8 +135,8 @@ test "Fill in agrees with doing it by hand, and a second press changes nothing" 
   var rng = random.new(seed)
   for _ in 0..20 {
     var dry = "", penciled = List<Text>()
-    for place in boxes_in(0, at) {
-      keys = all_marks.filter(mark => can_hold(place, mark))
+    for box in boxes_in(place_at(at)) {
+      keys = all_marks.filter(mark => can_hold(box, mark))
       dry.add(if rng.chance(0.25) { symbols([keys[rng.below(keys.size)]]) } else { "?" })
       share = [0.0, 0.15, 0.5][rng.below(3)]
       penciled.push(symbols(keys.filter(_ => rng.chance(share))))

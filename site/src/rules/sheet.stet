@@ -7,7 +7,12 @@ import ./marks { Ball, Mark, box_count, mark_of }
 pub data Box { bowler: Size, frame: FrameIndex, ball: Ball }
 pub Box is Json
 
-// One bowler's frame. Whatever has been washed away is none.
+// One bowler's frame.
+pub data Place { bowler: Size, frame: FrameIndex }
+
+pub fn Box.place(self) -> Place { Place { bowler: @bowler, frame: @frame } }
+
+// What's written at a place. Whatever has been washed away is none.
 pub data Cell { marks: [Mark?; 3], total: Int? }
 
 pub data Line { cells: List<Cell> } where cells.size == frame_count
@@ -112,8 +117,12 @@ pub spec fn Sheet.is_full(self) -> Bool {
   every line in @lines { line.is_full() }
 }
 
-pub fn boxes_in(bowler: Size, frame: FrameIndex) -> List<Box> {
-  List.filled_by(box_count(frame), ball => Box { bowler, frame, ball })
+pub fn boxes_in(place: Place) -> List<Box> {
+  List.filled_by(box_count(place.frame), ball => Box {
+    bowler: place.bowler,
+    frame: place.frame,
+    ball,
+  })
 }
 
 // Lists the boxes in reading order.
@@ -125,7 +134,7 @@ pub fn Sheet.boxes(self) -> List<Box> {
 
   var boxes = List<Box>()
   for bowler in 0..@lines.size {
-    for frame in 0..frame_count { boxes.append(boxes_in(bowler, frame)) }
+    for frame in 0..frame_count { boxes.append(boxes_in(Place { bowler, frame })) }
   }
 
   boxes

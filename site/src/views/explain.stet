@@ -1,11 +1,11 @@
 // Writes out one step of a hint: the evidence, what's known, the arithmetic and what follows.
 import ../rules/bowling { FrameIndex, last_frame }
-import ../rules/chains { Place }
 import ../rules/counts { pins_left }
 import ../rules/hints { Step }
 import ../rules/knowledge { Knowledge }
 import ../rules/options { Range, legal_at }
 import ../rules/scoring { Scoring }
+import ../rules/sheet { Place }
 import ../rules/spans { Span, Way, ways_to_score }
 import ./phrases { what_is_known }
 import ./sum_line { Term }

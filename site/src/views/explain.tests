@@ -65,7 +65,7 @@ test "the machine's count gives an exact share, a floor or a ceiling" {
 
 // Whether the marks in a frame's boxes, in ink and in pencil, leave this way to bowl it.
 fn is_left_open(frame: Frame, place: Place, notes: Notes, reading: Sheet) -> Bool {
-  boxes_in(place.bowler, place.frame).all(box => {
+  boxes_in(place).all(box => {
     mark = mark_of(frame, box.frame, box.ball)
     if reading.mark(box) is some(written) { return written == mark }
     penciled = notes.candidates(box, reading)
@@ -99,7 +99,7 @@ fn expect_exact(sentences: [Text], left: [Options], pencil: Notes, reading: Shee
   for sentence in sentences {
     (place, by_words) = allowed_by(sentence, dealt)
     is_penciled_tenth = place.frame == 9
-      and boxes_in(place.bowler, 9).any(box => not pencil.candidates(box, reading).is_empty())
+      and boxes_in(place).any(box => not pencil.candidates(box, reading).is_empty())
     allowed =
       by_words.filter(frame => not is_penciled_tenth or is_left_open(frame, place, pencil, reading))
     expect (sentence, allowed) == (sentence, left[place.bowler].frames[place.frame])

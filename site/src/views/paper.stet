@@ -3,7 +3,7 @@ import ../pen
 import ../play
 import ../rules/audit { Audit }
 import ../rules/bowling { frame_count }
-import ../rules/sheet { Sheet, boxes_in }
+import ../rules/sheet { Place, Sheet, boxes_in }
 import ../shelf
 import ./figures { Counts, Tape, Total }
 import ./layout { Layout, Rect }
@@ -44,7 +44,7 @@ pub view Paper() {
       <Form/>
       for bowler in 0..@layout.bowlers {
         for frame in 0..frame_count {
-          for box in boxes_in(bowler, frame) key box.ball { <RollBox box={box}/> }
+          for box in boxes_in(Place { bowler, frame }) key box.ball { <RollBox box={box}/> }
           <Total bowler={bowler} frame={frame}/>
         }
       }
