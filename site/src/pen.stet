@@ -3,8 +3,8 @@ import widgets/toasts
 import ./play
 import ./rules/marks { Mark }
 import ./rules/notes { can_hold }
-import ./rules/pencil
 import ./rules/sheet { Box }
+import ./rules/trimming
 import ./shelf
 import ./views/layout { Direction }
 
@@ -71,7 +71,7 @@ pub fn enter(mark: Mark) {
 
 pub fn fill_in() {
   var filled = copy play.notes
-  match pencil.fill_in(edit filled, @selected.place(), play.reading) {
+  match trimming.fill_in(edit filled, @selected.place(), play.reading) {
     :filled => play.change(notes => { notes = copy filled })
     :cannot_be_bowled =>
       toasts.show("That frame can't be bowled as it's written, so nothing was filled in.")

@@ -7,9 +7,10 @@ import ./knowledge { Clue, Knowledge }
 import ./marks { Mark }
 import ./mistakes { find_mistake, find_omission }
 import ./notes { Notes }
-import ./pencil { leaves_room_for, pencil_narrowed, with_pencil }
+import ./pencil { leaves_room_for, with_pencil }
 import ./puzzle { Puzzle }
 import ./sheet { Box, Place, Sheet }
+import ./trimming { pencil_in_frame }
 
 // One sum, with what was known on each side of it. `findings` are the frames that it narrows and
 // that the rest of the hint relies on.
@@ -69,7 +70,7 @@ pub fn Deduction.pencil_in(self, edit notes: Notes, last: Size) {
   }
 
   for place in @steps[..=last].flat_map(step => step.findings) {
-    pencil_narrowed(edit notes, place, @start(), @steps[last].after)
+    pencil_in_frame(edit notes, place, @start(), @steps[last].after)
   }
 }
 

@@ -3,7 +3,7 @@ import ./marks { allows }
 import ./notes { Notes }
 import ./pencil { leaves_room_for }
 import ./puzzle { Puzzle }
-import ./sheet { Box, Sheet }
+import ./sheet { Box }
 
 // Whether a lost roll has wrong ink.
 spec fn is_miswritten(puzzle: Puzzle, notes: Notes, box: Box) -> Bool {
@@ -53,16 +53,4 @@ pub fn find_omission(puzzle: Puzzle, notes: Notes) -> Box? {
   reading = notes.laid_over(puzzle.sheet)
   try reading.boxes()
     .first_where(box => not allows(notes.candidates(box, reading), puzzle.answer(box)))
-}
-
-// Whether a number in a box's ink or pencil marks could be meant for a spare, which it can't read
-// as until the roll before it is written. This goes by the marks alone, so it gives nothing away.
-pub fn might_be_spare(notes: Notes, reading: Sheet, box: Box) -> Bool {
-  marks = reading.lines[box.bowler].cells[box.frame].marks
-  if box.ball == 0 or marks[box.ball - 1] is not none { return false }
-
-  // A third roll only makes a spare after a strike.
-  if marks[0] is some(:pins(_)) { return false }
-  written = if marks[box.ball] is some(ink) { [ink].list() } else { notes.candidates(box, reading) }
-  written.any(mark => mark is :pins(1..=9)) and not written.has(:spare)
 }

@@ -1,4 +1,5 @@
-// What the player has written on a sheet.
+// What the player has written on a sheet, and how it reads. Nothing here sees the answers.
+// `reading` is always the sheet with the player's ink on it.
 import json { Json }
 import ./bowling { FrameIndex, frame_count, last_frame }
 import ./marks { Mark, allows }
@@ -41,7 +42,7 @@ pub fn Notes.write(edit self, box: Box, mark: Mark) {
 }
 
 // Pencils a candidate in, or takes out all that read as it does. Ink in the box turns back into
-// doubt. `reading` is the sheet with the player's ink on it.
+// doubt.
 pub fn Notes.toggle_pencil(edit self, box: Box, mark: Mark, reading: Sheet) {
   claim @at(box).ink is none
   claim every other: Box { other == box or @at(other) == (old self).at(other) }
@@ -64,48 +65,6 @@ pub spec fn Notes.trims(self, before: Notes) -> Bool {
   }
 }
 
-// A box's pencil marks, once they're brought down to those that are possible.
-pub spec fn narrowed(had: [Mark], possible: [Mark], box: Box, reading: Sheet) -> [Mark] {
-  if reading.mark(box) is not none { return had }
-  if had.is_empty() { return possible }
-  kept = had.filter(typed => possible.has(reads_as(typed, box, reading)))
-  if kept.is_empty() { had } else { kept }
-}
-
-// Gives an empty box the possible marks, or if it has some, keeps just those that are possible. It
-// never takes out the last one.
-pub fn Notes.narrow_pencil(edit self, box: Box, possible: [Mark], reading: Sheet) {
-  require box.bowler < reading.lines.size
-  claim @trims(old self)
-  claim every other: Box { other == box or @at(other) == (old self).at(other) }
-  claim @at(box).pencil == narrowed((old self).at(box).pencil, possible, box, reading)
-  claim every mark in possible {
-    if reads_as(mark, box, reading) == mark and (old self).keeps(mark, box, reading) {
-      @keeps(mark, box, reading)
-    }
-  }
-
-  if reading.mark(box) is not none { return }
-  pencil = @at(box).pencil
-  kept = if pencil.is_empty() {
-    possible.list()
-  } else {
-    pencil.filter(mark => possible.has(as_scored(mark, box, reading)))
-  }
-
-  if not kept.is_empty() { @boxes.get_or_insert(box, Note {}).pencil = kept }
-}
-
-// A penciled number is a spare while it clears the pins that a dry or inked roll before it left.
-pub spec fn reads_as(typed: Mark, box: Box, reading: Sheet) -> Mark {
-  before = reading.lines[box.bowler].cells[box.frame].marks.get(box.ball - 1) else return typed
-  if before is some(:pins(fallen)) and typed is :pins(pins) and fallen + pins == 10 {
-    :spare
-  } else {
-    typed
-  }
-}
-
 // Whether the pencil leaves a mark possible in a box. It only speaks for an empty box that it has
 // been used in, and only if a ball was rolled there.
 pub spec fn Notes.keeps(self, mark: Mark, box: Box, reading: Sheet) -> Bool {
@@ -113,7 +72,7 @@ pub spec fn Notes.keeps(self, mark: Mark, box: Box, reading: Sheet) -> Bool {
   reading.mark(box) is not none
     or pencil.is_empty()
     or mark == :unused
-    or any typed in pencil { reads_as(typed, box, reading) == mark }
+    or any typed in pencil { as_scored_by_the_book(typed, box, reading) == mark }
 }
 
 // The pencil marks that count in a box, as they read. Two of them may read as a spare.
@@ -146,7 +105,10 @@ pub fn Notes.laid_over(self, sheet: Sheet) -> Sheet {
   }
 
   lines = List.filled_by(sheet.lines.size, bowler => Line {
-    cells: List.filled_by(frame_count, at => @fill(sheet.lines[bowler].cells[at], bowler, at)),
+    cells: List.filled_by(
+      frame_count,
+      at => @laid_over_cell(sheet.lines[bowler].cells[at], bowler, at),
+    ),
   })
 
   Sheet { lines, counts: sheet.counts }
@@ -159,7 +121,7 @@ pub proof fn pencil_is_ignored(one: Notes, other: Notes, sheet: Sheet) {
 }
 
 // A box that the rolls before it leave unused reads as that, whatever ink is in it.
-fn Notes.fill(self, cell: Cell, bowler: Size, frame: FrameIndex) -> Cell {
+fn Notes.laid_over_cell(self, cell: Cell, bowler: Size, frame: FrameIndex) -> Cell {
   claim result.keeps(cell)
 
   first = cell.marks[0] else @ink(Box { bowler, frame, ball: 0 }, none)
@@ -172,20 +134,47 @@ fn Notes.fill(self, cell: Cell, bowler: Size, frame: FrameIndex) -> Cell {
   Cell { marks: [first, second, third], total: cell.total }
 }
 
-fn Notes.ink(self, box: Box, before: Mark?) -> Mark? { following(before, try @boxes.get(box)?.ink) }
+fn Notes.ink(self, box: Box, before: Mark?) -> Mark? {
+  scored_after(before, try @boxes.get(box)?.ink)
+}
 
-// A number that clears the pins left by the roll before is a spare, as a scorer would write it.
-fn following(before: Mark?, mark: Mark) -> Mark {
-  match (before, mark) {
-    (some(:pins(fallen)), :pins(pins)) if fallen == 10 - pins => :spare
-    else => mark
+// The rule for a number that's typed: it's a spare while it clears the pins that a dry or inked
+// roll before it left. The claims go by this, and the code by `as_scored`.
+pub spec fn as_scored_by_the_book(typed: Mark, box: Box, reading: Sheet) -> Mark {
+  before = reading.lines[box.bowler].cells[box.frame].marks.get(box.ball - 1) else return typed
+  if before is some(:pins(fallen)) and typed is :pins(pins) and fallen + pins == 10 {
+    :spare
+  } else {
+    typed
   }
 }
 
-pub fn as_scored(mark: Mark, box: Box, sheet: Sheet) -> Mark {
+// How a scorer would write a mark that's typed in this box.
+pub fn as_scored(typed: Mark, box: Box, reading: Sheet) -> Mark {
   if box.ball == 0 {
-    mark
+    typed
   } else {
-    following(sheet.mark(Box { ..box, ball: box.ball - 1 }), mark)
+    scored_after(reading.mark(Box { ..box, ball: box.ball - 1 }), typed)
   }
+}
+
+// The same, given the mark in the box before. Ink and pencil marks both go through this.
+fn scored_after(before: Mark?, typed: Mark) -> Mark {
+  match (before, typed) {
+    (some(:pins(fallen)), :pins(pins)) if fallen == 10 - pins => :spare
+    else => typed
+  }
+}
+
+// Whether a number in a box's ink or pencil marks could be meant for a spare, which it can't read
+// as until the roll before it is written. This must go by the marks alone, or a hint's advice on
+// spares would give the answer away.
+pub fn might_be_spare(notes: Notes, reading: Sheet, box: Box) -> Bool {
+  marks = reading.lines[box.bowler].cells[box.frame].marks
+  if box.ball == 0 or marks[box.ball - 1] is not none { return false }
+
+  // A third roll only makes a spare after a strike.
+  if marks[0] is some(:pins(_)) { return false }
+  written = if marks[box.ball] is some(ink) { [ink].list() } else { notes.candidates(box, reading) }
+  written.any(mark => mark is :pins(1..=9)) and not written.has(:spare)
 }

@@ -5,7 +5,7 @@ import ../play
 import ../rules/chains { Answer }
 import ../rules/hints { Deduction, Hint, Step }
 import ../rules/knowledge { Clue }
-import ../rules/mistakes { might_be_spare }
+import ../rules/notes { might_be_spare }
 import ../rules/sheet { Box }
 import ./explain { explain }
 import ./phrases { mark_words }
