@@ -76,23 +76,24 @@ pub fn Deduction.pencil_in(self, edit notes: Notes, last: Size) {
 
 // There's no hint once the sheet is solved.
 pub fn find_hint(puzzle: Puzzle, notes: Notes, near: Box, most_ways: Int) -> Hint? {
+  spec reading = notes.laid_over(puzzle.sheet)
+
   // A hint points out a mistake exactly when some mark on the sheet isn't the true games'.
-  claim (result is some(:mistake(_))) == not notes.laid_over(puzzle.sheet).fits(puzzle.team)
+  claim (result is some(:mistake(_))) == not reading.fits(puzzle.team)
   claim if result is some(:mistake(box)) { find_mistake(puzzle, notes) == box }
 
   // Next come pencil marks that leave out a true roll.
-  spec inked = notes.laid_over(puzzle.sheet)
   claim (result is some(:omission(_, _)))
-    == (inked.fits(puzzle.team) and not leaves_room_for(notes, inked, puzzle.team))
+    == (reading.fits(puzzle.team) and not leaves_room_for(notes, reading, puzzle.team))
   claim if result is some(:omission(box, _)) { find_omission(puzzle, notes) == box }
 
   // Whatever the ink and the pencil marks, the marks that a hint offers are the true ones.
   claim if result is some(:deduction(deduction)) {
-    deduction.fills_gaps_in(notes.laid_over(puzzle.sheet))
+    deduction.fills_gaps_in(reading)
       and every answer in deduction.answers { answer.is_true(puzzle.team) }
   }
 
-  claim if result is some(:deduction(deduction)) { deduction.is_about(inked) }
+  claim if result is some(:deduction(deduction)) { deduction.is_about(reading) }
 
   if find_mistake(puzzle, notes) is some(box) { return :mistake(box) }
   reading = notes.laid_over(puzzle.sheet)
@@ -129,9 +130,20 @@ fn deduce(reading: Sheet, notes: Notes, near: Box, most_ways: Int) -> Deduction?
     }
   }
 
-  inked = Knowledge(reading)
-  start = with_pencil(inked, notes)
-  chain = try find_chain(start, near, most_ways)
+  from_ink = Knowledge(reading)
+  from_pencil = with_pencil(from_ink, notes)
+  chain = try find_chain(from_pencil, near, most_ways)
+  outcome = outcome_of(chain, from_pencil, most_ways)
+  (steps, relies_on_pencil) = plainest_steps(chain, outcome, from_ink, from_pencil, most_ways)
+  Deduction { subject: outcome.subject, steps, answers: outcome.answers, relies_on_pencil }
+}
+
+// The frames in which a chain has `settled` empty boxes, and the marks for those.
+data Outcome { settled: List<Place>, answers: List<Answer>, subject: Box }
+
+fn outcome_of(chain: Chain, start: Knowledge, most_ways: Int) -> Outcome {
+  claim any answer in result.answers { answer.box == result.subject }
+
   end = after_learning(start, chain.clues, most_ways)
 
   // A sum often settles the frames beside its target too, and shouldn't have to be done again.
@@ -142,21 +154,26 @@ fn deduce(reading: Sheet, notes: Notes, near: Box, most_ways: Int) -> Deduction?
   prove settled.has(chain.target)
   prove answers.has(first)
 
-  // If the same sums get as far from the ink alone, the working is plainer without the pencil.
-  steps = steps_of(chain, start, settled, most_ways)
-  unaided = steps_of(chain, inked, settled, most_ways)
-  relies_on_pencil = if steps.is_empty() {
-    answers_at(inked, chain.target) != answers
-  } else {
-    any i, step in steps { step.finds_more_than(unaided[i]) }
+  Outcome { settled, answers, subject: first.box }
+}
+
+// Gives a chain's steps, and whether they rely on the pencil marks. If the same sums get as far
+// from the ink alone, the working is plainer without the pencil.
+fn plainest_steps(
+  chain: Chain,
+  outcome: Outcome,
+  from_ink: Knowledge,
+  from_pencil: Knowledge,
+  most_ways: Int,
+) -> (List<Step>, Bool) {
+  if chain.clues.is_empty() {
+    return ([], answers_at(from_ink, chain.target) != outcome.answers)
   }
 
-  Deduction {
-    subject: first.box,
-    steps: if relies_on_pencil { steps } else { unaided },
-    answers,
-    relies_on_pencil,
-  }
+  aided = steps_of(chain, from_pencil, outcome.settled, most_ways)
+  unaided = steps_of(chain, from_ink, outcome.settled, most_ways)
+  does_pencil_help = any i, step in aided { step.finds_more_than(unaided[i]) }
+  if does_pencil_help { (aided, true) } else { (unaided, false) }
 }
 
 fn Step.finds_more_than(self, other: Step) -> Bool {

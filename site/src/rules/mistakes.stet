@@ -13,8 +13,8 @@ spec fn is_miswritten(puzzle: Puzzle, notes: Notes, box: Box) -> Bool {
 // Gives the first in reading order, since a wrong roll can change how the boxes after it read.
 pub fn find_mistake(puzzle: Puzzle, notes: Notes) -> Box? {
   // There's a mistake exactly when some mark on the sheet isn't the true games'.
-  spec inked = notes.laid_over(puzzle.sheet)
-  claim (result is none) == inked.fits(puzzle.team)
+  spec reading = notes.laid_over(puzzle.sheet)
+  claim (result is none) == reading.fits(puzzle.team)
 
   // Right ink is never called a mistake, and wrong ink is never passed over.
   claim if puzzle.agrees_with(notes) { result is none }
@@ -28,7 +28,7 @@ pub fn find_mistake(puzzle: Puzzle, notes: Notes) -> Box? {
       and puzzle.sheet.mark(box) is none
       and notes.at(box).ink is some(ink)
       and ink != puzzle.answer(box)
-      and inked.mark(box) != puzzle.answer(box)
+      and reading.mark(box) != puzzle.answer(box)
   }
 
   reading = notes.laid_over(puzzle.sheet)
@@ -38,16 +38,16 @@ pub fn find_mistake(puzzle: Puzzle, notes: Notes) -> Box? {
 
 // Gives the first box, in reading order, whose pencil marks leave out its true roll.
 pub fn find_omission(puzzle: Puzzle, notes: Notes) -> Box? {
-  spec inked = notes.laid_over(puzzle.sheet)
-  claim (result is none) == leaves_room_for(notes, inked, puzzle.team)
+  spec reading = notes.laid_over(puzzle.sheet)
+  claim (result is none) == leaves_room_for(notes, reading, puzzle.team)
 
   // A ball was rolled in the box that's blamed. Its pencil marks are in sight, and lack that roll.
   claim if result is some(box) {
     puzzle.needs(box)
-      and inked.mark(box) is none
+      and reading.mark(box) is none
       and notes.at(box).ink is none
       and not notes.at(box).pencil.is_empty()
-      and not notes.candidates(box, inked).has(puzzle.answer(box))
+      and not notes.candidates(box, reading).has(puzzle.answer(box))
   }
 
   reading = notes.laid_over(puzzle.sheet)

@@ -17,15 +17,15 @@ pub spec fn leaves_room_for(notes: Notes, reading: Sheet, team: [Game]) -> Bool 
 }
 
 // What the ink and the pencil marks say together, before any sum is done.
-pub fn with_pencil(inked: Knowledge, notes: Notes) -> Knowledge {
+pub fn with_pencil(from_ink: Knowledge, notes: Notes) -> Knowledge {
   proved require every team: List<Game> {
-    if inked.sheet.fits(team) { leaves_room_for(notes, inked.sheet, team) }
+    if from_ink.sheet.fits(team) { leaves_room_for(notes, from_ink.sheet, team) }
   }
 
-  claim result.sheet == inked.sheet
+  claim result.sheet == from_ink.sheet
 
-  var known = copy inked
-  for box in inked.sheet.boxes() { known.heed(box, notes.candidates(box, inked.sheet)) }
+  var known = copy from_ink
+  for box in from_ink.sheet.boxes() { known.heed(box, notes.candidates(box, from_ink.sheet)) }
   known
 }
 
