@@ -4,6 +4,7 @@ import widgets/tooltips
 import ./coach
 import ./commands
 import ./play
+import ./restart
 import ./views/finish { Finish }
 import ./views/hint_slip { HintSlip }
 import ./views/keypad { Keypad }
@@ -13,7 +14,7 @@ import ./views/sums { Sums }
 import ./views/welcome { Welcome }
 
 // Nothing on the page starts a sheet over until the player has said yes.
-claim before masthead.start_over() { dialog.confirm returned true }
+claim before restart.start_over() { dialog.confirm returned true }
 
 view Page() {
   <div class="table light" on.keydown={commands.press(event)}>

@@ -27,10 +27,25 @@ var asked: Asked? = none
 // Each sheet's latest hint, which can be opened again without counting.
 var last_asked = Map<SheetId, Asked>()
 
-pub live hint: Hint? = if @asked is some(open) and open.is_current(play.reading, play.notes) {
-  open.hint
-} else {
-  none
+// A hint ends when it's closed, or when it goes out of date.
+live is_out_of_date = @asked is some(open) and not open.is_current(play.reading, play.notes)
+
+// One that's out of date is hidden at once, so that it's never drawn beside the wrong marks.
+pub live hint: Hint? = if @is_out_of_date { none } else { @asked?.hint }
+
+// It then has to be closed too, or an Undo that put the marks back would show it again.
+task close_when_out_of_date {
+  run while @is_out_of_date
+
+  close()
+}
+
+pub fn close() { @asked = none }
+
+// For when the player closes the hint itself, whose buttons may have had the focus.
+pub fn return_to_sheet() {
+  close()
+  Window.focus(pen.id_of(pen.selected))
 }
 
 pub live stage = @asked?.stage else 0
@@ -60,12 +75,6 @@ live penciled_in: Notes = {
 
 pub live can_pencil_in = @penciled_in != play.notes
 
-task forget_old_hint {
-  restart on @hint is none
-
-  if @hint is none { @asked = none }
-}
-
 // Opens a hint, or unfolds the open one a little more, or at its end does what it says.
 pub fn go_on() {
   open = @hint else return ask()
@@ -75,7 +84,7 @@ pub fn go_on() {
     :deduction(deduction) => play.change(notes => deduction.write_in(edit notes))
   }
 
-  close()
+  return_to_sheet()
 }
 
 pub fn pencil_in() {
@@ -85,14 +94,6 @@ pub fn pencil_in() {
 
 pub fn go_back() {
   if @stage > 0 { turn_to(@stage - 1) }
-}
-
-// Closes the hint, and leaves the focus where it is.
-pub fn forget() { @asked = none }
-
-pub fn close() {
-  forget()
-  Window.focus(pen.id_of(pen.selected))
 }
 
 fn turn_to(next: Size) {

@@ -76,7 +76,7 @@ pub fn press(key: KeyEvent) {
     :toggle_pencil => pen.toggle_pencil()
     :fill_in => pen.fill_in()
     :hint => coach.go_on()
-    :close_hint => coach.close()
+    :close_hint => coach.return_to_sheet()
     :undo => play.undo()
     :redo => play.redo()
   }

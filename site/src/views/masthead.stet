@@ -1,12 +1,10 @@
-// The title, and the ways to another sheet.
+// The title, the ways to another sheet, and the buttons for Start over, the link and the help.
 import browser
 import icons { Icon }
-import widgets/dialog
 import widgets/toasts
-import ../coach
 import ../play
+import ../restart
 import ../rules/deal { Level, SheetId, SheetNumber }
-import ../rules/notes { Notes }
 import ../shelf
 import ./help { Help }
 
@@ -39,7 +37,7 @@ pub view Masthead() {
         aria-label="Start over"
         data-tip="Start over"
         disabled={play.notes.boxes.is_empty()}
-        on.click={ask_to_start_over()}
+        on.click={restart.ask_to_start_over()}
       >
         <Icon name={icons.rotate_ccw}/>
       </button>
@@ -66,25 +64,6 @@ view SheetLink(step: Int, label: Str, children: view()) {
   } else {
     <span class="dead-end">children()</span>
   }
-}
-
-action ask_to_start_over() {
-  skip if running
-
-  is_sure = await dialog.confirm(
-    "Start {shelf.id.title()} over?",
-    detail: "Its ink and pencil marks will be rubbed out.",
-    accept: "Rub it all out",
-    decline: "Keep my work",
-    is_destructive: true,
-  )
-  if is_sure { start_over() }
-}
-
-pub fn start_over() {
-  play.change(notes => notes = Notes {})
-  coach.forget()
-  toasts.show("The sheet is soggy again. Undo brings your work back.")
 }
 
 fn copy_link() {

@@ -1,6 +1,6 @@
 import test_tabs { BrowserTab, css, open_tab, role, wait }
-import ../playing { write }
-import ../reading { drawn_line, penciled, saved_work }
+import ./playing { write }
+import ./reading { drawn_line, penciled, saved_work }
 
 with test_tabs
 
