@@ -61,7 +61,9 @@ main { display: grid; grid-template-columns: minmax(0, 1fr); gap: 1.1rem 1.25rem
 }
 
 /* Otherwise a hint stays at the bottom of the window, and a box is scrolled clear of it. A wide
-   phone on its side is too low for that, so there it follows the keypad. */
+   phone on its side is too low for that, so there it follows the keypad.
+
+   The 700px and 500px, here and below, have to match src/screen.stet. */
 @media (max-width: 700px), (max-width: 1099px) and (min-height: 500px) {
   .hinting aside { position: sticky; bottom: 0; z-index: 1 }
   .hinting aside > * { max-height: 48dvh }

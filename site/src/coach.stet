@@ -6,6 +6,7 @@ import ./rules/hints { Hint, Step, find_hint }
 import ./rules/notes { Notes }
 import ./rules/pencil { allows_more }
 import ./rules/sheet { Box, Sheet }
+import ./screen
 import ./shelf
 
 // `reading` and `notes` are as they were when it opened. At `stage` 0, it only says where to look.
@@ -103,9 +104,7 @@ fn turn_to(next: Size) {
 
 // A hint that opens or grows may cover the selected box. A very low window has no room for both.
 fn uncover_box() {
-  if Window.matches_media("(min-height: 500px)") {
-    Window.scroll_into_view(pen.id_of(pen.selected))
-  }
+  if screen.has_room_for_a_hint() { Window.scroll_into_view(pen.id_of(pen.selected)) }
 }
 
 fn ask() {
@@ -122,7 +121,7 @@ fn ask() {
   pen.select(box)
 
   // On a phone the hint covers the bottom of the window.
-  if play.layout.is_tall { Window.scroll_to(pen.id_of(box)) } else { uncover_box() }
+  if screen.layout.is_tall { Window.scroll_to(pen.id_of(box)) } else { uncover_box() }
 }
 
 fn subject_of(found: Hint) -> Box {

@@ -5,6 +5,7 @@ import ./rules/marks { Mark }
 import ./rules/notes { can_hold }
 import ./rules/sheet { Box }
 import ./rules/trimming
+import ./screen
 import ./shelf
 import ./views/layout { Direction }
 
@@ -32,7 +33,7 @@ pub fn id_of(box: Box) -> HtmlName { "box-{box.bowler}-{box.frame}-{box.ball}" }
 pub fn select(box: Box) { @chosen = box }
 
 pub fn move(direction: Direction) {
-  next = play.layout.neighbor(@selected, direction, play.sheet.boxes()) else @selected
+  next = screen.layout.neighbor(@selected, direction, play.sheet.boxes()) else @selected
   select(next)
   Window.focus(id_of(next))
 }

@@ -8,7 +8,6 @@ import ./rules/deal { SheetId, deal }
 import ./rules/knowledge { Knowledge }
 import ./rules/notes { Notes }
 import ./shelf
-import ./views/layout { Layout }
 
 data Work { notes: Notes = Notes {}, hints: Size = 0 }
 Work is Json
@@ -86,16 +85,4 @@ pub fn undo() {
 
 pub fn redo() {
   if @can_redo { go_along(trail => trail.history.redo(edit trail.notes)) }
-}
-
-var is_narrow = is_window_narrow()
-pub live layout = Layout { bowlers: shelf.id.level.bowlers, is_tall: @is_narrow }
-
-fn is_window_narrow() -> Bool { Window.matches_media("(max-width: 700px)") }
-
-task follow_window {
-  loop {
-    await Window.wait_for(["resize"])
-    @is_narrow = is_window_narrow()
-  }
 }

@@ -2,6 +2,7 @@
 import ../play
 import ../rules/audit { Verdict }
 import ../rules/bowling { FrameIndex, last_frame }
+import ../screen
 import ./layout { Rect }
 import ./shapes { Area, Handwriting, Print }
 
@@ -12,7 +13,7 @@ table remark(verdict: Verdict) -> Str {
 }
 
 pub view Total(bowler: Size, frame: FrameIndex) {
-  live place = play.layout.total(bowler, frame)
+  live place = screen.layout.total(bowler, frame)
   live is_dry = play.sheet.lines[bowler].cells[frame].total is not none
   live verdict = play.audit.lines[bowler].verdicts[frame]
 
@@ -32,7 +33,7 @@ pub view Total(bowler: Size, frame: FrameIndex) {
 
 // The pin machine's printout, which was stuck on after the spill.
 pub view Tape() {
-  live layout = play.layout
+  live layout = screen.layout
 
   <Area class="tape" of={@layout.tape_label().joined(@layout.count(last_frame))}/>
   <Print class="tape-label" within={@layout.tape_label()}>
@@ -41,7 +42,7 @@ pub view Tape() {
 }
 
 pub view Counts() {
-  live layout = play.layout
+  live layout = screen.layout
 
   for frame, count in play.sheet.counts key frame {
     verdict = play.audit.counts[frame]

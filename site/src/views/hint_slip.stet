@@ -19,7 +19,11 @@ pub view HintSlip(hint: Hint) {
         "Hint"
         if coach.last_stage > 1 and coach.stage > 0 { ", step {coach.stage} of {coach.last_stage}" }
       </h2>
-      <button class="ghost icon small" aria-label="Close the hint" on.click={coach.return_to_sheet()}>
+      <button
+        class="ghost icon small"
+        aria-label="Close the hint"
+        on.click={coach.return_to_sheet()}
+      >
         <Icon name={icons.x}/>
       </button>
     </header>

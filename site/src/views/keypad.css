@@ -23,6 +23,7 @@ button:focus-visible { outline: 3px solid var(--gold); outline-offset: 1px }
   .penciling .key[aria-pressed="true"] { forced-color-adjust: none }
 }
 
+/* This width has to match ../screen.stet. */
 @media (max-width: 700px) {
   .marks { grid-template-columns: repeat(6, 1fr) }
   button { height: 2.6rem }

@@ -42,6 +42,7 @@ button:disabled, .dead-end { opacity: 0.35 }
   hgroup p { display: none }
 }
 
+/* This width has to match ../screen.stet. */
 @media (max-width: 700px) {
   .masthead { justify-content: space-between; column-gap: 0.3rem; padding: 0.6rem 0.3rem 1.1rem }
   hgroup { flex: 1 1 calc(100% - 8.5rem) }

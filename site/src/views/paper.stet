@@ -4,6 +4,7 @@ import ../play
 import ../rules/audit { Audit }
 import ../rules/bowling { frame_count }
 import ../rules/sheet { Place, Sheet, boxes_in }
+import ../screen
 import ../shelf
 import ./figures { Counts, Tape, Total }
 import ./layout { Layout, Rect }
@@ -26,7 +27,7 @@ fn wet_spots(sheet: Sheet, audit: Audit?, layout: Layout) -> List<Rect> {
 }
 
 pub view Paper() {
-  live layout = play.layout
+  live layout = screen.layout
   live soaked = wet_spots(play.sheet, none, @layout)
   live wet = wet_spots(play.reading, play.audit, @layout)
 
@@ -58,7 +59,7 @@ pub view Paper() {
 }
 
 view Title() {
-  live left = play.layout.margin() + 2.0
+  live left = screen.layout.margin() + 2.0
 
   <text class="league" x={@left} y="32">
     "STARLITE LANES ✦ {shelf.id.level.label.upper_ascii()} No. {shelf.id.number}"
@@ -67,7 +68,7 @@ view Title() {
 }
 
 view Stamp() {
-  <g transform="translate({play.layout.width() - if play.layout.is_tall { 114.0 } else { 140.0 }} 42) rotate(-7)">
+  <g transform="translate({screen.layout.width() - if screen.layout.is_tall { 114.0 } else { 140.0 }} 42) rotate(-7)">
     <g class="stamp">
       <rect x="-102" y="-23" width="204" height="46" rx="7"/>
       <text text-anchor="middle" dy="0.36em">"RECOVERED"</text>
@@ -77,7 +78,7 @@ view Stamp() {
 
 // On a phone the names head the columns, and stay in view while the sheet scrolls.
 view PinnedNames() {
-  live layout = play.layout
+  live layout = screen.layout
   live strip = @layout.name(0)
 
   <div class="pinned" style.top="{100.0 * @strip.y / @layout.height()}%" aria-hidden="true">
@@ -91,7 +92,7 @@ view PinnedNames() {
 }
 
 view Form() {
-  live layout = play.layout
+  live layout = screen.layout
 
   <g aria-hidden="true">
     for frame in 0..frame_count {

@@ -4,12 +4,13 @@ import ../play
 import ../rules/marks { Mark }
 import ../rules/notes { in_order }
 import ../rules/sheet { Box }
+import ../screen
 import ./layout { Rect }
 import ./shapes { Area, Handwriting }
 import ./words { box_name, spoken }
 
 pub view RollBox(box: Box) {
-  live place = play.layout.box(box)
+  live place = screen.layout.box(box)
   live is_selected = pen.selected == box
   live is_dry = play.sheet.mark(box) is not none
   live mark = play.reading.mark(box)

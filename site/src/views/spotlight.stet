@@ -9,6 +9,7 @@ import ../rules/options { Options }
 import ../rules/sheet { Box, Sheet }
 import ../rules/spans { Span, span_holding }
 import ../rules/tally { Tally }
+import ../screen
 import ./layout { Rect }
 import ./shapes { Area }
 
@@ -35,7 +36,7 @@ pub view Highlights() {
     for i, clue in @clues key i {
       match clue {
         :totals(bowler, span) => <SpanEnds bowler={bowler} span={span}/>
-        :count(_, frame) => <Area data-count={frame} of={play.layout.count(frame)}/>
+        :count(_, frame) => <Area data-count={frame} of={screen.layout.count(frame)}/>
       }
     }
   </g>
@@ -43,7 +44,7 @@ pub view Highlights() {
 
 view SpanEnds(bowler: Size, span: Span) {
   for end in [span.from, span.end] if end > 0 {
-    <Area data-total="{bowler}-{end - 1}" of={play.layout.total(bowler, end - 1)}/>
+    <Area data-total="{bowler}-{end - 1}" of={screen.layout.total(bowler, end - 1)}/>
   }
 }
 
@@ -72,7 +73,7 @@ pub view Arrows() {
 
 // Rings the frames that a hint's sum is about, and draws the bonuses that it finds.
 view StepMarks(step: Step) {
-  live layout = play.layout
+  live layout = screen.layout
 
   match step.clue {
     :totals(bowler, span) => {
@@ -96,13 +97,13 @@ view StepMarks(step: Step) {
 view BonusArrows(bowler: Size, at: FrameIndex, options: Options) {
   live tally = Tally.of(options, at)
   live earner =
-    play.layout.box(Box { bowler, frame: at, ball: if @tally.kind == :spare { 1 } else { 0 } })
+    screen.layout.box(Box { bowler, frame: at, ball: if @tally.kind == :spare { 1 } else { 0 } })
 
   for roll in @tally.bonus key roll {
     <path
       class="bonus"
       data-to="{bowler}-{roll.frame}-{roll.ball}"
-      d={curve(@earner, play.layout.box(Box { bowler, frame: roll.frame, ball: roll.ball }))}
+      d={curve(@earner, screen.layout.box(Box { bowler, frame: roll.frame, ball: roll.ball }))}
       marker-end="url(#arrowhead)"
     />
   }

@@ -13,6 +13,7 @@
 }
 
 /* On a phone a hint has half the window, so its tiles are tighter. */
+/* This width has to match ../screen.stet. */
 @media (max-width: 700px) {
   .term { padding: 0.1rem 0.4rem; line-height: 1.15 }
 }
