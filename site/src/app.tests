@@ -1,5 +1,5 @@
 import test_tabs { BoundingBox, BrowserTab, css, open_tab }
-import ./reading { drawn_line }
+import ./reading { drawn_line, ids }
 
 with test_tabs
 
@@ -8,6 +8,21 @@ test "the first sheet shows what survived, and the machine's counts" {
   expect drawn_line(tab, 0) == "7?=7 3? ??=46 ?1=55 X 9?=83 3?=96 ??=114 ??=133 ???=150"
   expect drawn_line(tab, 1) == "6?=20 ??=50 ??=70 ??=84 ??=88 ?-=95 6?=102 8?=113 ??=132 ???"
   expect tab.texts(css(".count")) == ["17", "20", "20", "19", "14", "16", "17", "20", "20", "34"]
+}
+
+test "README.md's example runs as it's shown" {
+  tab = open_tab("/?sheet=splash-1")
+  expect drawn_line(tab, 0).starts_with("7?=7 3? ")
+    and drawn_line(tab, 1).starts_with("6?=20 ??=50 ")
+  expect tab.texts(css(".count"))[..2] == ["17", "20"]
+  tab.press("0")
+  expect ids(tab, ".right") == ["total-0-0"]
+  for key in ["down", "/"] { tab.press(key) }
+  expect ids(tab, ".right") == ["total-0-0", "count-0"]
+  for key in ["right", "x"] { tab.press(key) }
+  expect ids(tab, ".right") == ["total-0-0", "total-1-0", "count-0"]
+  expect drawn_line(tab, 0).starts_with("7-=7 ") and drawn_line(tab, 1).starts_with("6/=20 X=50 ")
+  expect tab.texts(css("#progress")) == ["16 frames to go."]
 }
 
 test "an address names a sheet, and one that's wrong opens the latest" {
